@@ -1,0 +1,38 @@
+// Helpers for tests that run the real server beside an empty database. The clock starts on
+// 2027-03-01.
+import json
+import keys { FakeKeys }
+import server/db { Schema }
+import server/scenarios { Reply, TestClient, as_user }
+import server/test_db
+import ./database
+import ./main as program
+
+const admin_token: Str = "the admin's token for tests"
+
+// The test database accepts any client, so its password is empty.
+pub fn fake_keys() -> FakeKeys {
+  FakeKeys.with_keys([("DATABASE_URL", "".bytes), ("ADMIN_TOKEN", admin_token.bytes)])
+}
+
+pub fn with_server(scene: fn()) { test_db.run(program.main, database.Migrations.steps, scene) }
+
+fn with_token(name: Str, token: Str) -> TestClient {
+  as_user(name).with_header("authorization", "Bearer {token}")
+}
+
+pub fn curator() -> TestClient { with_token("admin", admin_token) }
+
+pub fn add_account(name: Str, role: Str) -> TestClient {
+  body = json.object().put("name", name).put("role", role).finish()
+  id = curator().post("/accounts", body).int_at("id")
+  with_token(name, curator().post("/accounts/{id}/token", "").text_at("token"))
+}
+
+pub fn gift_body(donor: Str, received_on: Str = "2027-02-01") -> Text {
+  json.object()
+    .put("donor", donor)
+    .put("credit_line", "Gift of {donor}")
+    .put("received_on", received_on)
+    .finish()
+}
