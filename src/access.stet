@@ -55,6 +55,14 @@ pub fn accounts_to_manage(curator: Curator) -> sql.Writable<Accounts, sql.Everyo
   Accounts.whole().for_staff(curator)
 }
 
+pub type Numbers {}
+Numbers is tables.Shared { name = "catalog_number" }
+
+pub fn numbers() -> sql.Rows<Numbers> { Numbers.rows().read_only() }
+
+// package.stet lets only numbers.stet call this.
+pub fn numbers_to_issue() -> sql.Writable<Numbers, sql.Everyone> { Numbers.rows() }
+
 pub type Gifts {}
 Gifts is tables.Shared { name = "gift" }
 

@@ -1,5 +1,6 @@
 // The tables. `stet test` checks every statement in the program against them.
 import server/db
+import server/db_rules
 import server/idempotency_sql
 
 pub type Migrations {}
@@ -25,15 +26,32 @@ pub Migrations is db.Schema {
         """,
     ),
     db.step(
+      "create_catalog_number",
+      """
+        create table catalog_number (
+          number text primary key,
+          parent text not null,
+          position bigint not null check (position >= 1),
+          level text not null check (level in ('gift', 'object', 'part')),
+          check (number = parent || '.' || position),
+          unique (parent, position))
+        """,
+    ),
+    db_rules.on_update("number_never_changes", "catalog_number", "false"),
+    db_rules.on_delete("number_is_never_freed", "catalog_number", "false"),
+    db.step(
       "create_gift",
       """
         create table gift (
           id bigserial primary key,
+          number text not null unique references catalog_number,
           donor text not null,
           credit_line text not null,
           received_on date not null,
           description text not null)
         """,
     ),
+    db_rules.on_update("gift_never_changes", "gift", "false"),
+    db_rules.on_delete("gift_is_kept", "gift", "false"),
   ]
 }

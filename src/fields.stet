@@ -1,6 +1,7 @@
 // The kinds of value that people type in, with their limits.
 import time { Date }
 import unicode
+import server/owned
 
 pub type Name = Text
   where it.char_count() <= 200 and not unicode.trim(it).is_empty(), "needs 1 to 200 characters"
@@ -13,6 +14,9 @@ pub type Description = Text where it.char_count() <= 4000, "can have at most 400
 
 // A gift's number begins with its year, so a slip such as 0227 would stay in it for good.
 pub type Day = Date where it.year >= 1000, "needs a year of four digits"
+
+// A list's `after` and `limit`, from the query string.
+pub type Paging = owned.Wanted<100>
 
 // The register's days are those of UTC.
 pub fn today() -> Date { time.date(Clock.now()) }

@@ -1,6 +1,7 @@
 import keys
+import tasks
 import server/scenarios
-import ./scene { curator, gift_body, with_server }
+import ./scene { add_gift, curator, gift_body, issued, look_up, with_server }
 
 with scenarios, Keys, keys.KeyChecks = scene.fake_keys()
 
@@ -11,5 +12,31 @@ test "a gift needs a donor, and a day that has come" {
     }
 
     expect curator().post("/gifts", gift_body("Ada", "2027-03-02")).status() == 201
+  })
+}
+
+test "gifts are numbered within the year that they came, and a number leads to its donor" {
+  with_server(() => {
+    expect add_gift("Ada") == "2027.1"
+    expect add_gift("Ben", "1998-12-31") == "1998.1"
+    expect add_gift("Cy") == "2027.2"
+    expect look_up("1998.1").text_at("gifts.0.credit_line") == "Gift of Ben"
+    expect look_up("2027.3").status() == 404
+  })
+}
+
+test "gifts that are recorded at once get different numbers" {
+  with_server(() => {
+    given = tasks.map_index(4, index => add_gift("Donor {index}"))
+    expect given.sorted() == ["2027.1", "2027.2", "2027.3", "2027.4"]
+  })
+}
+
+test "a retry doesn't record a gift twice, even if a reply is lost" {
+  with_server(() => {
+    client = curator().with_header("idempotency-key", "k")
+    _ = simulate(only: [:lost_reply], () => client.post("/gifts", gift_body("Ada")))
+    expect issued(client.post("/gifts", gift_body("Ada"))) == "2027.1"
+    expect curator().get("/gifts").int_at("items.size") == 1
   })
 }

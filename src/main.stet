@@ -11,11 +11,13 @@ import server/http
 import ./access { Role }
 import ./accounts
 import ./database
+import ./catalog
 import ./intake
 
 fn add_routes(edit router: http.Router<Text>) {
   accounts.add_routes(edit router)
   intake.add_routes(edit router)
+  catalog.add_routes(edit router)
   router.health("/healthz", () => true)
 }
 

@@ -36,3 +36,15 @@ pub fn gift_body(donor: Str, received_on: Str = "2027-02-01") -> Text {
     .put("received_on", received_on)
     .finish()
 }
+
+// Returns the number that a change issued.
+pub fn issued(reply: Reply) -> Text {
+  expect reply.status() == 201
+  reply.text_at("number")
+}
+
+pub fn add_gift(donor: Str, received_on: Str = "2027-02-01") -> Text {
+  issued(curator().post("/gifts", gift_body(donor, received_on)))
+}
+
+pub fn look_up(number: Str) -> Reply { curator().get("/numbers/{number}") }

@@ -1,0 +1,42 @@
+// Catalog numbers. Each is the number that it's under, a dot, and a position that counts from 1.
+// So 2027.4 is the fourth gift of 2027, 2027.4.2 is one of its objects, and 2027.4.2.1 is a part.
+import json { Json }
+import sql { Row }
+import server/db { Tx }
+import server/row
+import ./access
+
+// No number that's issued comes near this size.
+pub type Number = Text where 1 <= it.size <= 100
+
+// What a number was issued for.
+pub type Level = gift | object | part
+pub Level is Json
+pub Level is Row
+
+data Issued is Row { number: Number, parent: Text, position: Int, level: Level }
+
+// Takes the next `count` numbers under `parent`. Every number comes from here, and its row is never
+// deleted, so the highest position only grows.
+pub fn issue(edit tx: Tx, level: Level, parent: Str, count: Size) -> List<Number> {
+  last = row.required(
+    tx.one<Int>("select coalesce(max(position), 0) from {access.numbers()} where parent = {parent}")
+  )
+
+  issued = List.filled_by(count, index => {
+    position = last + 1 + index
+    Issued { number: "{parent}.{position}", parent, position, level }
+  })
+
+  _ = tx.insert_all(access.numbers_to_issue(), issued)
+  issued.map(each => copy each.number)
+}
+
+pub fn issue_one(edit tx: Tx, level: Level, parent: Str) -> Number {
+  issue(edit tx, level, parent, 1)[0]
+}
+
+// Returns none if the number has never been issued.
+pub fn level_of(edit tx: Tx, number: Number) -> Level? {
+  tx.one<Level>("select level from {access.numbers()} where number = {number}")
+}
