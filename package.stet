@@ -8,4 +8,5 @@ limits src/main.stet
   // One file says which rows a statement can reach. Plain SQL can reach any (stet doc POSTGRES).
   only src/access may use server/tables
   only src/numbers may use src/access.numbers_to_issue
+  only src/labels may use src/access.labels_to_attach
   nobody may use db.unchecked

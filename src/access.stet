@@ -68,3 +68,23 @@ Gifts is tables.Shared { name = "gift" }
 
 pub fn gifts() -> sql.Rows<Gifts> { Gifts.rows().read_only() }
 pub fn gifts_to_record(_: Volunteer) -> sql.Writable<Gifts, sql.Everyone> { Gifts.rows() }
+
+pub type Objects {}
+Objects is tables.Shared { name = "object" }
+
+pub fn objects() -> sql.Rows<Objects> { Objects.rows().read_only() }
+pub fn objects_to_record(_: Volunteer) -> sql.Writable<Objects, sql.Everyone> { Objects.rows() }
+
+pub type Parts {}
+Parts is tables.Shared { name = "part" }
+
+pub fn parts() -> sql.Rows<Parts> { Parts.rows().read_only() }
+pub fn parts_to_record(_: Volunteer) -> sql.Writable<Parts, sql.Everyone> { Parts.rows() }
+
+pub type Labels {}
+Labels is tables.Shared { name = "label" }
+
+pub fn labels() -> sql.Rows<Labels> { Labels.rows().read_only() }
+
+// package.stet lets only labels.stet call this.
+pub fn labels_to_attach() -> sql.Writable<Labels, sql.Everyone> { Labels.rows() }

@@ -8,11 +8,13 @@ import server/http { Created }
 import server/verbs { Verbs }
 import ./access { Volunteer }
 import ./fields { Name, Paging }
+import ./labels
 import ./numbers { Level, Number }
 
 pub fn add_routes(edit router: http.Router<Text>) {
   router.query("GET /numbers/:number", look_up)
   router.query("GET /gifts", list_gifts)
+  router.query("GET /objects", list_objects)
 }
 
 data Gift is Row {
@@ -26,13 +28,83 @@ data Gift is Row {
 
 Gift is Json { skip id }
 
+data Part is Json, Row {
+  number: Number,
+  name: Text,
+  gift: Number,
+  donor: Text,
+  credit_line: Text,
+  former_numbers: List<Number>,
+}
+
+// An object without its parts.
+data Heading is Row { id: Int = 0, number: Number, title: Text, description: Text }
+Heading is Json { skip id }
+
+data Object is Json { number: Number, title: Text, description: Text, parts: List<Part> }
+
 // All that a number leads to.
-pub data Entry is Json { number: Number, level: Level, gifts: List<Gift> }
+pub data Entry is Json {
+  number: Number,
+  level: Level,
+  is_current: Bool,
+  leads_to: List<Number>,  // The numbers that its parts have now.
+  gifts: List<Gift>,       // The gifts that those parts came with.
+  objects: List<Object>,   // The objects that they're in now, with any other parts of those.
+}
+
+data Whereabouts is Row { number: Number, object: Number, gift: Number }
 
 fn find_entry(edit tx: Tx, number: Number) -> Entry? {
   level = try numbers.level_of(edit tx, number)
-  gifts = tx.all<Gift>("select * from {access.gifts()} where number = {number}")
-  Entry { number, level, gifts }
+  links = labels.links(edit tx, [number])
+  found = tx.all<Whereabouts>("""
+    select label.number, label.object, part.gift
+    from {access.parts()} join {access.labels()} on label.part_id = part.id and label.is_current
+    where part.id = any({links.map(link => link.part_id)}) order by label.id
+    """)
+
+  // A gift that has no objects yet still leads to its donor.
+  gifts = if level is :gift { Set.of([number]) } else { Set.of(found.map(part => copy part.gift)) }
+  Entry {
+    number,
+    level,
+    is_current: level is :gift or links.any(link => link.is_current),
+    leads_to: found.map(part => copy part.number),
+    gifts: tx.all<Gift>("select * from {access.gifts()} where number = any({gifts}) order by id"),
+    objects: read_objects(edit tx, Set.of(found.map(part => copy part.object))),
+  }
+}
+
+data PartInObject is Row { object: Number, part: Part }
+
+fn read_objects(edit tx: Tx, wanted: Set<Number>) -> List<Object> {
+  var objects = Map<Number, Object>()
+  headings =
+    tx.all<Heading>("select * from {access.objects()} where number = any({wanted}) order by id")
+
+  for Heading { number, title, description, .. } in headings {
+    objects[number] = Object { number, title, description, parts: [] }
+  }
+
+  parts = tx.all<PartInObject>("""
+    select label.object, label.number, part.name, part.gift, gift.donor, gift.credit_line,
+      array(
+        select former.number from {access.labels()} former
+        where former.part_id = part.id and not former.is_current order by former.id
+      ) as former_numbers
+    from {access.labels()}
+    join {access.parts()} on part.id = label.part_id
+    join {access.gifts()} on gift.number = part.gift
+    where label.object = any({wanted}) and label.is_current order by label.id
+    """)
+
+  for each in take parts {
+    edit object = objects.get(each.object) else panic("a label's object is a foreign key")
+    object.parts.push(each.part)
+  }
+
+  objects.values()
 }
 
 fn look_up(_: Volunteer, edit tx: Tx, number: Number) -> Entry {
@@ -53,4 +125,19 @@ fn list_gifts(_: Volunteer, edit tx: Tx, search: GiftSearch, paging: Paging) -> 
   }
 
   tx.page<Gift>(rows, "id", paging.page())
+}
+
+data ObjectSearch is http.Query { word: Name? = none }
+
+// Lists the objects that still have parts. `word` is looked for in their titles and parts' names.
+fn list_objects(_: Volunteer, edit tx: Tx, search: ObjectSearch, paging: Paging) -> Page<Heading> {
+  pattern = "%{db.escape_like(search.word else "")}%"
+  rows = access.objects().where("""
+    exists (
+      select 1 from {access.labels()} join {access.parts()} on part.id = label.part_id
+      where label.object = object.number and label.is_current
+        and (object.title ilike {pattern} or part.name ilike {pattern}))
+    """)
+
+  tx.page<Heading>(rows, "id", paging.page())
 }

@@ -1,6 +1,6 @@
 import keys
 import server/scenarios
-import ./scene { add_gift, curator, with_server }
+import ./scene { add_gift, add_object, curator, with_server }
 
 with scenarios, Keys, keys.KeyChecks = scene.fake_keys()
 
@@ -12,5 +12,16 @@ test "gifts are listed a page at a time, and found by part of a donor's name" {
     rest = curator().get("/gifts?donor=hale&after={first.text_at("next")}")
     expect rest.int_at("items.size") == 1 and rest.text_at("items.0.number") == "2027.3"
     expect curator().get("/gifts?donor=%25").int_at("items.size") == 0
+  })
+}
+
+test "an object is found by its title or the name of a part" {
+  with_server(() => {
+    gift = add_gift("Ada")
+    for title in ["Lidded jar", "Doll"] { _ = add_object(gift, title) }
+    _ = add_object(gift, "Teapot", ["pot", "lid"])
+    expect curator().get("/objects").int_at("items.size") == 3
+    found = curator().get("/objects?word=LID")
+    expect found.int_at("items.size") == 2 and found.text_at("items.1.number") == "2027.1.3"
   })
 }

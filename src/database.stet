@@ -53,5 +53,45 @@ pub Migrations is db.Schema {
     ),
     db_rules.on_update("gift_never_changes", "gift", "false"),
     db_rules.on_delete("gift_is_kept", "gift", "false"),
+    db.step(
+      "create_object_and_part",
+      """
+        create table object (
+          id bigserial primary key,
+          number text not null unique references catalog_number,
+          title text not null,
+          description text not null);
+        create table part (
+          id bigserial primary key,
+          gift text not null references gift (number),
+          name text not null,
+          unique (gift, id));
+        create table label (
+          id bigserial primary key,
+          number text not null unique references catalog_number,
+          object text not null references object (number),
+          part_id bigint not null references part,
+          is_current boolean not null default true);
+        create index label_by_object on label (object, id);
+        create index label_by_part on label (part_id, id);
+        create unique index one_current_label on label (part_id) where is_current
+        """,
+    ),
+    db_rules.on_update("object_keeps_its_number", "object", "new.number = old.number"),
+    db_rules.on_update("part_keeps_its_donor", "part", "new.gift = old.gift"),
+    db_rules.always(
+      "part_has_a_current_number",
+      "part",
+      "exists (select 1 from label where label.part_id = part.id and label.is_current)",
+    ),
+    db_rules.on_update(
+      "label_is_only_retired",
+      "label",
+      """
+        not new.is_current
+          and new.number = old.number and new.object = old.object and new.part_id = old.part_id
+        """,
+    ),
+    db_rules.on_delete("label_is_kept", "label", "false"),
   ]
 }

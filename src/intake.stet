@@ -7,11 +7,13 @@ import server/verbs { Verbs }
 import ./access { Volunteer }
 import ./catalog
 import ./replies { Saved, saved }
+import ./labels
 import ./numbers { Number }
 import ./fields { Day, Description, Name, Wording }
 
 pub fn add_routes(edit router: http.Router<Text>) {
   router.change_then("POST /gifts", record_gift, catalog.new_entry<Volunteer>)
+  router.change_then("POST /gifts/:gift/objects", record_object, catalog.new_entry<Volunteer>)
 }
 
 data NewGift is Json {
@@ -33,4 +35,31 @@ fn record_gift(volunteer: Volunteer, edit tx: Tx, new: NewGift) -> Saved<Number>
     values ({number}, {new.donor}, {new.credit_line}, {new.received_on}, {new.description})
     """)
   saved(number)
+}
+
+type PartNames = List<Name> where it.size <= 1000, "can have at most 1000 names"
+
+data NewObject is Json { title: Name, description: Description = "", parts: PartNames = [] }
+
+fn record_object(volunteer: Volunteer, edit tx: Tx, gift: Number, new: NewObject) -> Saved<Number> {
+  numbers.must_exist(edit tx, gift, :gift)
+  object = numbers.issue_one(edit tx, :object, gift)
+  tx.execute("""
+    insert into {access.objects_to_record(volunteer)} (number, title, description)
+    values ({object}, {new.title}, {new.description})
+    """)
+
+  // An object that's all of a piece is its own one part, so that it can join a set as any part can.
+  names: List<Name> = if new.parts.is_empty() { [new.title] } else { new.parts }
+  add_parts(volunteer, edit tx, gift, object, names)
+  saved(object)
+}
+
+fn add_parts(volunteer: Volunteer, edit tx: Tx, gift: Number, object: Number, names: [Name]) {
+  ids = tx.execute_all<Int>("""
+    insert into {access.parts_to_record(volunteer)} (gift, name)
+    select {gift}, name from unnest({names}::text[]) with ordinality as given (name, position)
+    order by position returning id
+    """)
+  labels.attach(edit tx, object, ids.sorted())
 }

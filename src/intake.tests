@@ -1,7 +1,7 @@
 import keys
 import tasks
 import server/scenarios
-import ./scene { add_gift, curator, gift_body, issued, look_up, with_server }
+import ./scene { add_gift, add_object, curator, gift_body, issued, look_up, with_server }
 
 with scenarios, Keys, keys.KeyChecks = scene.fake_keys()
 
@@ -38,5 +38,32 @@ test "a retry doesn't record a gift twice, even if a reply is lost" {
     _ = simulate(only: [:lost_reply], () => client.post("/gifts", gift_body("Ada")))
     expect issued(client.post("/gifts", gift_body("Ada"))) == "2027.1"
     expect curator().get("/gifts").int_at("items.size") == 1
+  })
+}
+
+test "objects are numbered under their gift, and parts under their object" {
+  with_server(() => {
+    (first, second) = (add_gift("Ada"), add_gift("Ben"))
+    expect add_object(first, "Trunk") == "2027.1.1"
+    expect add_object(second, "Doll") == "2027.2.1"
+    expect add_object(first, "Teapot", ["pot", "lid"]) == "2027.1.2"
+    expect look_up("2027.1").json_at("leads_to") == `["2027.1.1.1","2027.1.2.1","2027.1.2.2"]`
+    expect look_up("2027.1.1").text_at("objects.0.parts.0.name") == "Trunk"
+
+    lid = look_up("2027.1.2.2")
+    expect lid.json_at("leads_to") == `["2027.1.2.2"]`
+    expect lid.text_at("objects.0.title") == "Teapot"
+    expect lid.text_at("objects.0.parts.1.name") == "lid"
+    expect lid.text_at("objects.0.parts.1.donor") == "Ada"
+    expect lid.text_at("gifts.0.credit_line") == "Gift of Ada"
+  })
+}
+
+test "an object can only be recorded under a gift" {
+  with_server(() => {
+    object = add_object(add_gift("Ada"), "Trunk")
+    for number in ["2027.2", "2027", object] {
+      expect curator().post("/gifts/{number}/objects", `{"title":"Cup"}`).status() == 404
+    }
   })
 }

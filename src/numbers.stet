@@ -1,5 +1,6 @@
 // Catalog numbers. Each is the number that it's under, a dot, and a position that counts from 1.
 // So 2027.4 is the fourth gift of 2027, 2027.4.2 is one of its objects, and 2027.4.2.1 is a part.
+import error
 import json { Json }
 import sql { Row }
 import server/db { Tx }
@@ -39,4 +40,9 @@ pub fn issue_one(edit tx: Tx, level: Level, parent: Str) -> Number {
 // Returns none if the number has never been issued.
 pub fn level_of(edit tx: Tx, number: Number) -> Level? {
   tx.one<Level>("select level from {access.numbers()} where number = {number}")
+}
+
+// Fails with 404 unless `number` was issued at this level.
+pub fn must_exist(edit tx: Tx, number: Number, level: Level) {
+  if level_of(edit tx, number) != some(level) { fail error.not_found() }
 }

@@ -48,3 +48,8 @@ pub fn add_gift(donor: Str, received_on: Str = "2027-02-01") -> Text {
 }
 
 pub fn look_up(number: Str) -> Reply { curator().get("/numbers/{number}") }
+
+pub fn add_object(gift: Str, title: Str, parts: List<Text> = []) -> Text {
+  body = json.object().put("title", title).put("parts", parts).finish()
+  issued(curator().post("/gifts/{gift}/objects", body))
+}

@@ -1,0 +1,40 @@
+// A part is the thing on the shelf, and it has one row for life. A label gives it a number within
+// an object. It has one current label, and keeps every label that it had before.
+import sql { Row }
+import server/db { Tx }
+import ./access
+import ./numbers { Number }
+
+data NewLabel is Row { number: Number, object: Number, part_id: Int }
+
+// Numbers these parts under `object`, in order. Any numbers that they had become former ones.
+pub fn attach(edit tx: Tx, object: Number, part_ids: [Int]) {
+  labels = access.labels_to_attach()
+  tx.execute(
+    "update {labels} set is_current = false where part_id = any({part_ids}) and is_current"
+  )
+
+  issued = numbers.issue(edit tx, :part, object, part_ids.size)
+  _ = tx.insert_all(labels, List.filled_by(part_ids.size, index => {
+    NewLabel { number: issued[index], object, part_id: part_ids[index] }
+  }))
+}
+
+// One part that `number` leads to. It isn't current if the part has been renumbered out of it.
+pub data Link is Row { number: Number, part_id: Int, is_current: Bool }
+
+// Returns the parts that came with each gift, were ever in each object, or bore each part number.
+// They're in the order of `wanted`, and then in the order that they were put there.
+pub fn links(edit tx: Tx, wanted: [Number]) -> List<Link> {
+  tx.all<Link>("""
+    select number, part_id, is_current from (
+      select gift as number, id as part_id, true as is_current, id from {access.parts()}
+        where gift = any({wanted})
+      union all
+      select object, part_id, is_current, id from {access.labels()} where object = any({wanted})
+      union all
+      select number, part_id, is_current, id from {access.labels()} where number = any({wanted})
+    ) link
+    order by array_position({wanted}::text[], number), id
+    """)
+}
