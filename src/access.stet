@@ -88,3 +88,19 @@ pub fn labels() -> sql.Rows<Labels> { Labels.rows().read_only() }
 
 // package.stet lets only labels.stet call this.
 pub fn labels_to_attach() -> sql.Writable<Labels, sql.Everyone> { Labels.rows() }
+
+pub type Conditions {}
+Conditions is tables.Shared { name = "condition" }
+
+pub fn conditions() -> sql.Rows<Conditions> { Conditions.rows().read_only() }
+
+pub fn conditions_to_record(_: Volunteer) -> sql.Writable<Conditions, sql.Everyone> {
+  Conditions.rows()
+}
+
+// Which conditions are on which parts.
+pub type Coverage {}
+Coverage is tables.Shared { name = "coverage" }
+
+pub fn coverage() -> sql.Rows<Coverage> { Coverage.rows().read_only() }
+pub fn coverage_to_record(_: Volunteer) -> sql.Writable<Coverage, sql.Everyone> { Coverage.rows() }

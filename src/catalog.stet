@@ -7,6 +7,7 @@ import server/db { Page, Tx }
 import server/http { Created }
 import server/verbs { Verbs }
 import ./access { Volunteer }
+import ./conditions { Condition }
 import ./fields { Name, Paging }
 import ./labels
 import ./numbers { Level, Number }
@@ -35,6 +36,7 @@ data Part is Json, Row {
   donor: Text,
   credit_line: Text,
   former_numbers: List<Number>,
+  condition_ids: List<Int>,
 }
 
 // An object without its parts.
@@ -48,9 +50,10 @@ pub data Entry is Json {
   number: Number,
   level: Level,
   is_current: Bool,
-  leads_to: List<Number>,  // The numbers that its parts have now.
-  gifts: List<Gift>,       // The gifts that those parts came with.
-  objects: List<Object>,   // The objects that they're in now, with any other parts of those.
+  leads_to: List<Number>,       // The numbers that its parts have now.
+  gifts: List<Gift>,            // The gifts that those parts came with.
+  objects: List<Object>,        // The objects that they're in now, with any other parts of those.
+  conditions: List<Condition>,  // Those that are on any of the above.
 }
 
 data Whereabouts is Row { number: Number, object: Number, gift: Number }
@@ -66,13 +69,20 @@ fn find_entry(edit tx: Tx, number: Number) -> Entry? {
 
   // A gift that has no objects yet still leads to its donor.
   gifts = if level is :gift { Set.of([number]) } else { Set.of(found.map(part => copy part.gift)) }
+  objects = read_objects(edit tx, Set.of(found.map(part => copy part.object)))
+  var condition_ids = Set<Int>()
+  for object in objects {
+    for part in object.parts { condition_ids.extend(part.condition_ids) }
+  }
+
   Entry {
     number,
     level,
     is_current: level is :gift or links.any(link => link.is_current),
     leads_to: found.map(part => copy part.number),
     gifts: tx.all<Gift>("select * from {access.gifts()} where number = any({gifts}) order by id"),
-    objects: read_objects(edit tx, Set.of(found.map(part => copy part.object))),
+    objects,
+    conditions: conditions.find_all(edit tx, condition_ids, gifts),
   }
 }
 
@@ -92,7 +102,11 @@ fn read_objects(edit tx: Tx, wanted: Set<Number>) -> List<Object> {
       array(
         select former.number from {access.labels()} former
         where former.part_id = part.id and not former.is_current order by former.id
-      ) as former_numbers
+      ) as former_numbers,
+      array(
+        select condition_id from {access.coverage()}
+        where coverage.part_id = part.id order by condition_id
+      ) as condition_ids
     from {access.labels()}
     join {access.parts()} on part.id = label.part_id
     join {access.gifts()} on gift.number = part.gift

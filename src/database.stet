@@ -93,5 +93,30 @@ pub Migrations is db.Schema {
         """,
     ),
     db_rules.on_delete("label_is_kept", "label", "false"),
+    db.step(
+      "create_condition",
+      """
+        create table condition (
+          id bigserial primary key,
+          gift text not null references gift (number),
+          kind text not null,
+          wording text not null,
+          until date,
+          is_on_whole_gift boolean not null,
+          unique (gift, id));
+        create table coverage (
+          gift text not null,
+          condition_id bigint not null,
+          part_id bigint not null,
+          primary key (part_id, condition_id),
+          foreign key (gift, condition_id) references condition (gift, id),
+          foreign key (gift, part_id) references part (gift, id));
+        create index coverage_by_condition on coverage (condition_id, part_id)
+        """,
+    ),
+    db_rules.on_update("condition_never_changes", "condition", "false"),
+    db_rules.on_delete("condition_is_kept", "condition", "false"),
+    db_rules.on_update("coverage_never_changes", "coverage", "false"),
+    db_rules.on_delete("coverage_is_kept", "coverage", "false"),
   ]
 }

@@ -7,6 +7,7 @@ import server/verbs { Verbs }
 import ./access { Volunteer }
 import ./catalog
 import ./replies { Saved, saved }
+import ./conditions { Terms }
 import ./labels
 import ./numbers { Number }
 import ./fields { Day, Description, Name, Wording }
@@ -14,13 +15,17 @@ import ./fields { Day, Description, Name, Wording }
 pub fn add_routes(edit router: http.Router<Text>) {
   router.change_then("POST /gifts", record_gift, catalog.new_entry<Volunteer>)
   router.change_then("POST /gifts/:gift/objects", record_object, catalog.new_entry<Volunteer>)
+  router.change_then("POST /objects/:object/parts", record_part, catalog.new_entry<Volunteer>)
 }
+
+type TermsList = List<Terms> where it.size <= 50, "can have at most 50 conditions"
 
 data NewGift is Json {
   donor: Name,
   credit_line: Wording,
   received_on: Day,
   description: Description = "",
+  conditions: TermsList = [],
 }
 
 fn record_gift(volunteer: Volunteer, edit tx: Tx, new: NewGift) -> Saved<Number> {
@@ -34,6 +39,7 @@ fn record_gift(volunteer: Volunteer, edit tx: Tx, new: NewGift) -> Saved<Number>
       (number, donor, credit_line, received_on, description)
     values ({number}, {new.donor}, {new.credit_line}, {new.received_on}, {new.description})
     """)
+  conditions.record_with_gift(volunteer, edit tx, number, new.conditions)
   saved(number)
 }
 
@@ -51,15 +57,34 @@ fn record_object(volunteer: Volunteer, edit tx: Tx, gift: Number, new: NewObject
 
   // An object that's all of a piece is its own one part, so that it can join a set as any part can.
   names: List<Name> = if new.parts.is_empty() { [new.title] } else { new.parts }
-  add_parts(volunteer, edit tx, gift, object, names)
+  _ = add_parts(volunteer, edit tx, gift, object, names, siblings: [])
   saved(object)
 }
 
-fn add_parts(volunteer: Volunteer, edit tx: Tx, gift: Number, object: Number, names: [Name]) {
+data NewPart is Json { name: Name }
+
+fn record_part(volunteer: Volunteer, edit tx: Tx, object: Number, new: NewPart) -> Saved<Number> {
+  numbers.must_exist(edit tx, object, :object)
+  gift = numbers.parent_of(object)
+  siblings = labels.links(edit tx, [object]).map(link => link.part_id)
+  saved(add_parts(volunteer, edit tx, gift, object, [new.name], siblings)[0])
+}
+
+// Returns the new parts' numbers. `siblings` are the parts that the object already has.
+fn add_parts(
+  volunteer: Volunteer,
+  edit tx: Tx,
+  gift: Number,
+  object: Number,
+  names: [Name],
+  siblings: [Int],
+) -> List<Number> {
+  inherited = conditions.inherited(edit tx, gift, siblings)
   ids = tx.execute_all<Int>("""
     insert into {access.parts_to_record(volunteer)} (gift, name)
     select {gift}, name from unnest({names}::text[]) with ordinality as given (name, position)
     order by position returning id
     """)
+  conditions.cover(volunteer, edit tx, gift, inherited, ids)
   labels.attach(edit tx, object, ids.sorted())
 }

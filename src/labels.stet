@@ -7,8 +7,9 @@ import ./numbers { Number }
 
 data NewLabel is Row { number: Number, object: Number, part_id: Int }
 
-// Numbers these parts under `object`, in order. Any numbers that they had become former ones.
-pub fn attach(edit tx: Tx, object: Number, part_ids: [Int]) {
+// Gives these parts new numbers under `object`, in order, and returns those. Any numbers that they
+// had become former ones.
+pub fn attach(edit tx: Tx, object: Number, part_ids: [Int]) -> List<Number> {
   labels = access.labels_to_attach()
   tx.execute(
     "update {labels} set is_current = false where part_id = any({part_ids}) and is_current"
@@ -18,6 +19,8 @@ pub fn attach(edit tx: Tx, object: Number, part_ids: [Int]) {
   _ = tx.insert_all(labels, List.filled_by(part_ids.size, index => {
     NewLabel { number: issued[index], object, part_id: part_ids[index] }
   }))
+
+  issued
 }
 
 // One part that `number` leads to. It isn't current if the part has been renumbered out of it.

@@ -11,13 +11,16 @@ import server/http
 import ./access { Role }
 import ./accounts
 import ./database
+import ./conditions
 import ./catalog
 import ./intake
+import ./replies
 
 fn add_routes(edit router: http.Router<Text>) {
   accounts.add_routes(edit router)
   intake.add_routes(edit router)
   catalog.add_routes(edit router)
+  conditions.add_routes(edit router)
   router.health("/healthz", () => true)
 }
 
@@ -51,7 +54,7 @@ pub fn main() {
         port,
         http_config,
         request => access.sign_in(request, admin_token),
-        http.json_errors,
+        replies.error_response,
         add_routes,
       )
     }

@@ -6,9 +6,12 @@ import sql { Row }
 import server/db { Tx }
 import server/row
 import ./access
+import ./replies
 
 // No number that's issued comes near this size.
 pub type Number = Text where 1 <= it.size <= 100
+
+pub type NumberList = List<Number> where 1 <= it.size <= 1000, "needs 1 to 1000 numbers"
 
 // What a number was issued for.
 pub type Level = gift | object | part
@@ -46,3 +49,20 @@ pub fn level_of(edit tx: Tx, number: Number) -> Level? {
 pub fn must_exist(edit tx: Tx, number: Number, level: Level) {
   if level_of(edit tx, number) != some(level) { fail error.not_found() }
 }
+
+// Returns the level of each number in a request's body. Fails with 400 if one was never issued.
+pub fn levels_of(edit tx: Tx, wanted: [Number]) -> Map<Number, Level> {
+  found = tx.all<Issued>("select * from {access.numbers()} where number = any({wanted})")
+  levels = Map.of(found, each => (copy each.number, each.level))
+  unknown = wanted.filter(number => not levels.has(number))
+  if not unknown.is_empty() {
+    problem = error.bad_request("some of these numbers were never issued", code: "unknown_number")
+    fail replies.with_details(problem, unknown)
+  }
+
+  levels
+}
+
+pub fn parent_of(number: Number) -> Number { number.cut_last('.').0 }
+
+expect parent_of("2027.4.12") == "2027.4"

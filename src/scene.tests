@@ -1,6 +1,6 @@
 // Helpers for tests that run the real server beside an empty database. The clock starts on
 // 2027-03-01.
-import json
+import json { Json }
 import keys { FakeKeys }
 import server/db { Schema }
 import server/scenarios { Reply, TestClient, as_user }
@@ -53,3 +53,33 @@ pub fn add_object(gift: Str, title: Str, parts: List<Text> = []) -> Text {
   body = json.object().put("title", title).put("parts", parts).finish()
   issued(curator().post("/gifts/{gift}/objects", body))
 }
+
+pub fn post_condition(gift: Str, kind: Str, covers: List<Text>, until: Str? = none) -> Reply {
+  var body =
+    json.object().put("kind", kind).put("wording", "As the deed says").put("covers", covers)
+  if until is some(day) { body = body.put("until", day) }
+  curator().post("/gifts/{gift}/conditions", body.finish())
+}
+
+pub fn add_condition(gift: Str, kind: Str, covers: List<Text>, until: Str? = none) -> Int {
+  post_condition(gift, kind, covers, until).int_at("id")
+}
+
+pub data ShownPart is Json {
+  number: Text,
+  name: Text,
+  donor: Text,
+  credit_line: Text,
+  former_numbers: List<Text>,
+  condition_ids: List<Int>,
+}
+
+// Returns the part that a part's number leads to.
+pub fn part_at(number: Str) -> ShownPart {
+  entry = look_up(number)
+  expect entry.int_at("leads_to.size") == 1 and entry.int_at("objects.size") == 1
+  parts = json.decode<List<ShownPart>>(entry.json_at("objects.0.parts"))
+  parts.first_where(part => part.number == entry.text_at("leads_to.0")) else panic("not shown")
+}
+
+pub fn condition_ids(number: Str) -> List<Int> { part_at(number).condition_ids }

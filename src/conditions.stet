@@ -1,0 +1,111 @@
+// Donors' conditions. They're tied to parts and not to numbers, so no regrouping touches them.
+import error
+import json { Json }
+import sql { Row }
+import time { Date }
+import server/db { Tx }
+import server/http { Created }
+import server/row
+import server/verbs { Verbs }
+import ./access { Volunteer }
+import ./fields { Day, Wording }
+import ./labels
+import ./numbers { Number, NumberList }
+import ./replies { Saved, saved }
+import ./rules { Kind }
+
+pub fn add_routes(edit router: http.Router<Text>) {
+  router.change_then("POST /gifts/:gift/conditions", record_condition, new_condition)
+}
+
+// `until` is the condition's last day. Without one, it holds for good.
+pub data Terms is Json { kind: Kind, wording: Wording, until: Day? = none }
+
+pub data Condition is Json, Row {
+  id: Int,
+  gift: Number,
+  kind: Kind,
+  wording: Text,
+  until: Date?,
+  is_on_whole_gift: Bool,
+}
+
+data NewCondition is Json { kind: Kind, wording: Wording, until: Day? = none, covers: NumberList }
+
+// A deed of gift describes things as they were given. So an object's number covers every part
+// that has been in that object, even one that has been moved out since.
+fn record_condition(
+  volunteer: Volunteer,
+  edit tx: Tx,
+  gift: Number,
+  new: NewCondition,
+) -> Saved<Int> {
+  numbers.must_exist(edit tx, gift, :gift)
+  levels = numbers.levels_of(edit tx, new.covers)
+  part_ids = Set.of(labels.links(edit tx, new.covers).map(link => link.part_id))
+  stranger = tx.one<Int>(
+    "select id from {access.parts()} where id = any({part_ids}) and gift <> {gift} limit 1"
+  )
+
+  if stranger is not none or levels.any((number, level) => level is :gift and number != gift) {
+    fail error.conflict("a condition can only cover its own gift", code: "other_gift")
+  }
+
+  terms = Terms { kind: new.kind, wording: new.wording, until: new.until }
+  id = insert(volunteer, edit tx, gift, terms, is_on_whole_gift: new.covers.has(gift))
+  cover(volunteer, edit tx, gift, [id], part_ids.keys())
+  saved(id)
+}
+
+fn new_condition(_: Volunteer, edit tx: Tx, id: Int) -> Created<Condition>? {
+  Created(try tx.find<Condition>(access.conditions(), id))
+}
+
+// For a gift that has no parts yet.
+pub fn record_with_gift(volunteer: Volunteer, edit tx: Tx, gift: Number, all_terms: [Terms]) {
+  for terms in all_terms {
+    _ = insert(volunteer, edit tx, gift, terms, is_on_whole_gift: true)
+  }
+}
+
+fn insert(
+  volunteer: Volunteer,
+  edit tx: Tx,
+  gift: Number,
+  terms: Terms,
+  is_on_whole_gift: Bool,
+) -> Int {
+  row.required(tx.execute_one<Int>("""
+    insert into {access.conditions_to_record(volunteer)}
+      (gift, kind, wording, until, is_on_whole_gift)
+    values ({gift}, {terms.kind}, {terms.wording}, {terms.until}, {is_on_whole_gift}) returning id
+    """))
+}
+
+// Returns the conditions that a new part takes on beside `siblings`: those on its whole gift, and
+// those that cover every one of them.
+pub fn inherited(edit tx: Tx, gift: Number, siblings: [Int]) -> List<Int> {
+  tx.all<Int>("""
+    select id from {access.conditions()} where gift = {gift} and is_on_whole_gift
+    union
+    select condition_id from {access.coverage()} where part_id = any({siblings})
+    group by condition_id having count(*) = {siblings.size}
+    """)
+}
+
+// Puts each of these conditions on each of these parts.
+pub fn cover(volunteer: Volunteer, edit tx: Tx, gift: Number, ids: [Int], part_ids: [Int]) {
+  tx.execute("""
+    insert into {access.coverage_to_record(volunteer)} (gift, condition_id, part_id)
+    select {gift}, condition_id, part_id
+    from unnest({ids}::bigint[]) as condition_id, unnest({part_ids}::bigint[]) as part_id
+    """)
+}
+
+// Returns the conditions with these ids, and those that are on the whole of one of these gifts.
+pub fn find_all(edit tx: Tx, ids: Set<Int>, gifts: Set<Number>) -> List<Condition> {
+  tx.all<Condition>("""
+    select * from {access.conditions()}
+    where id = any({ids}) or (gift = any({gifts}) and is_on_whole_gift) order by id
+    """)
+}

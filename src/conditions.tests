@@ -1,0 +1,64 @@
+import keys
+import server/scenarios
+import ./scene {
+  add_condition, add_gift, add_object, condition_ids, curator, issued, look_up, with_server,
+}
+
+with scenarios, Keys, keys.KeyChecks = scene.fake_keys()
+
+test "a gift's conditions cover what's recorded later" {
+  with_server(() => {
+    gift = issued(
+      curator().post(
+        "/gifts",
+        """
+          \{"donor": "Ada", "credit_line": "Anonymous gift", "received_on": "2027-02-01",
+           "conditions": [\{"kind": "no_loan", "wording": "Not to leave town", "until": "2040-01-01"}]}
+          """,
+      )
+    )
+
+    expect look_up(gift).text_at("conditions.0.until") == "2040-01-01"
+    _ = add_object(gift, "Trunk")
+    expect add_condition(gift, "keep_together", [gift]) == 2
+    _ = add_object(gift, "Doll")
+    expect condition_ids("2027.1.1.1") == [1, 2] and condition_ids("2027.1.2.1") == [1, 2]
+    expect look_up("2027.1.2.1").text_at("conditions.0.wording") == "Not to leave town"
+  })
+}
+
+test "a condition covers only the objects and parts that it names" {
+  with_server(() => {
+    gift = add_gift("Ada")
+    (teapot, doll) = (add_object(gift, "Teapot", ["pot", "lid"]), add_object(gift, "Doll"))
+    id = add_condition(gift, "no_disposal", ["{teapot}.2", doll, "{doll}.1"])
+    expect condition_ids("{teapot}.1") == [] and condition_ids("{teapot}.2") == [id]
+    expect condition_ids("{doll}.1") == [id]
+    expect condition_ids("{add_object(gift, "Trunk")}.1") == []
+  })
+}
+
+test "a condition can't cover nothing, or another donor's things" {
+  with_server(() => {
+    (gift, other, empty) = (add_gift("Ada"), add_gift("Ben"), add_gift("Cy"))
+    (own, doll) = (add_object(gift, "Trunk"), add_object(other, "Doll"))
+    expect scene.post_condition(gift, "no_loan", []).status() == 400
+    expect scene.post_condition(gift, "no_loan", [own, "2027.1.9"]).status() == 400
+    expect scene.post_condition(gift, "no_loan", [own, doll]).status() == 409
+    expect scene.post_condition(gift, "no_loan", [own, empty]).status() == 409
+    expect look_up(gift).int_at("conditions.size") == 0
+  })
+}
+
+test "a part that's found later takes on the conditions of its whole object" {
+  with_server(() => {
+    gift = add_gift("Ada")
+    teapot = add_object(gift, "Teapot", ["pot", "stand"])
+    on_object = add_condition(gift, "no_loan", [teapot])
+    _ = add_condition(gift, "no_exhibit", ["{teapot}.2"])
+    on_gift = add_condition(gift, "no_disposal", [gift])
+    expect issued(curator().post("/objects/{teapot}/parts", `{"name":"lid"}`)) == "2027.1.1.3"
+    expect condition_ids("2027.1.1.3") == [on_object, on_gift]
+    expect curator().post("/objects/{gift}/parts", `{"name":"lid"}`).status() == 404
+  })
+}
