@@ -1,8 +1,122 @@
 // What may be done with a part. Nothing here reads the database or the clock.
 import json { Json }
 import sql { Row }
+import time { Date }
+import ./numbers { Number }
 
 // What a donor asks for. An `other` condition is shown with its parts, for people to keep.
 pub type Kind = keep_together | no_loan | no_exhibit | no_regrouping | no_disposal | other
 pub Kind is Json
 pub Kind is Row
+
+pub type Status = in_store | on_loan | on_exhibit | proposed_for_disposal | disposed
+pub Status is Json
+pub Status is Row
+
+pub table Action    | needs: Status          | banned_by: Kind | takes_parts_away: Bool {
+  regroup           | :in_store              | :no_regrouping  | false
+  exhibit           | :in_store              | :no_exhibit     | false
+  lend              | :in_store              | :no_loan        | true
+  propose_disposal  | :in_store              | :no_disposal    | true
+  complete_disposal | :proposed_for_disposal | :no_disposal    | true
+}
+
+pub data Part is Row { id: Int, number: Number, status: Status }
+
+// A donor's condition. `part_ids` has all that it covers, apart from what has been disposed of.
+pub data Restriction is Row { id: Int, kind: Kind, until: Date?, part_ids: List<Int> }
+
+// The parts that a condition bans the action for, or that would be left behind.
+pub data Breach { condition_id: Int, kind: Kind, part_ids: List<Int> }
+
+// Everything that stands in an action's way.
+pub data Refusal { unavailable: List<Part>, breaches: List<Breach> }
+
+// Only `clear` makes one, and the code that acts on parts takes them from here.
+pub check Cleared { pub action: Action, pub parts: List<Part> }
+
+// Decides whether `action` may be done with all of `parts`. `restrictions` has to have every
+// condition that's on any of them.
+pub fn clear(action: Action, parts: [Part], restrictions: [Restriction], today: Date) -> Cleared {
+  claim succeeds == is_allowed(action, parts, restrictions, today)
+  claim if succeeds { result.action == action and result.parts == parts }
+
+  // Nothing that's away, on show or gone is used again.
+  claim if succeeds {
+    every part in result.parts { part.status is not (:on_loan | :on_exhibit | :disposed) }
+  }
+
+  // No two things that have to stay together for good end up with one gone and the other left.
+  claim if succeeds and action is :lend | :propose_disposal | :complete_disposal {
+    every rule in restrictions {
+      if rule.kind is :keep_together and rule.until is none {
+        every one in rule.part_ids {
+          every other in rule.part_ids { is_among(one, parts) == is_among(other, parts) }
+        }
+      }
+    }
+  }
+
+  chosen = Set.of(parts.map(part => part.id))
+  unavailable = parts.filter(part => part.status != action.needs)
+  breaches = restrictions.filter_map(rule => rule.breach(action, chosen, today))
+  if not unavailable.is_empty() or not breaches.is_empty() {
+    fail Refusal { unavailable, breaches }
+  }
+
+  Cleared { action, parts: copy parts }
+}
+
+fn Restriction.breach(self, action: Action, chosen: Set<Int>, today: Date) -> Breach? {
+  if @until is some(last_day) and last_day < today { return none }
+  taken = @part_ids.filter(id => chosen.has(id))
+  if taken.is_empty() { return none }
+  if @kind == action.banned_by {
+    return Breach { condition_id: @id, kind: @kind, part_ids: taken }
+  }
+
+  if @kind is not :keep_together or not action.takes_parts_away { return none }
+
+  left = @part_ids.filter(id => not chosen.has(id))
+  if left.is_empty() { none } else { Breach { condition_id: @id, kind: @kind, part_ids: left } }
+}
+
+// ## The rules in the museum's words
+// These don't use Action's table, so that a slip in that can't change them too.
+
+spec fn is_allowed(
+  action: Action,
+  parts: [Part],
+  restrictions: [Restriction],
+  today: Date,
+) -> Bool {
+  are_free = every part in parts {
+    if action is :complete_disposal {
+      part.status is :proposed_for_disposal
+    } else {
+      part.status is :in_store
+    }
+  }
+
+  are_free and every rule in restrictions {
+    (rule.until is some(last_day) and today > last_day) or is_honored(rule, action, parts)
+  }
+}
+
+spec fn is_honored(rule: Restriction, action: Action, parts: [Part]) -> Bool {
+  takes_none = every id in rule.part_ids { not is_among(id, parts) }
+  takes_all = every id in rule.part_ids { is_among(id, parts) }
+  disposes = action is :propose_disposal | :complete_disposal
+  match rule.kind {
+    :keep_together => takes_none or takes_all or not (action is :lend or disposes)
+    :no_loan => takes_none or action is not :lend
+    :no_exhibit => takes_none or action is not :exhibit
+    :no_regrouping => takes_none or action is not :regroup
+    :no_disposal => takes_none or not disposes
+    :other => true
+  }
+}
+
+spec fn is_among(id: Int, parts: [Part]) -> Bool {
+  any part in parts { part.id == id }
+}
