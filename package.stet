@@ -9,4 +9,5 @@ limits src/main.stet
   only src/access may use server/tables
   only src/numbers may use src/access.numbers_to_issue
   only src/labels may use src/access.labels_to_attach
+  only src/holds may use src/access.holds_to_manage, src/access.held_parts_to_manage
   nobody may use db.unchecked

@@ -104,3 +104,24 @@ Coverage is tables.Shared { name = "coverage" }
 
 pub fn coverage() -> sql.Rows<Coverage> { Coverage.rows().read_only() }
 pub fn coverage_to_record(_: Volunteer) -> sql.Writable<Coverage, sql.Everyone> { Coverage.rows() }
+
+pub type Holds {}
+Holds is tables.Shared { name = "hold" }
+
+pub fn holds() -> sql.Rows<Holds> { Holds.rows().read_only() }
+pub fn holds_to_manage(_: Curator) -> sql.Writable<Holds, sql.Everyone> { Holds.rows() }
+
+pub type HeldParts {}
+HeldParts is tables.Shared { name = "held_part" }
+
+pub fn held_parts() -> sql.Rows<HeldParts> { HeldParts.rows().read_only() }
+
+pub fn held_parts_to_manage(_: Curator) -> sql.Writable<HeldParts, sql.Everyone> {
+  HeldParts.rows()
+}
+
+pub type Loans {}
+Loans is tables.Shared { name = "loan" }
+
+pub fn loans() -> sql.Rows<Loans> { Loans.rows().read_only() }
+pub fn loans_to_manage(_: Curator) -> sql.Writable<Loans, sql.Everyone> { Loans.rows() }

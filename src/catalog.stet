@@ -11,6 +11,7 @@ import ./conditions { Condition }
 import ./fields { Name, Paging }
 import ./labels
 import ./numbers { Level, Number }
+import ./rules { Status }
 
 pub fn add_routes(edit router: http.Router<Text>) {
   router.query("GET /numbers/:number", look_up)
@@ -37,6 +38,8 @@ data Part is Json, Row {
   credit_line: Text,
   former_numbers: List<Number>,
   condition_ids: List<Int>,
+  status: Status,
+  hold_id: Int?,  // The loan, exhibit or disposal that gives it that status.
 }
 
 // An object without its parts.
@@ -106,10 +109,13 @@ fn read_objects(edit tx: Tx, wanted: Set<Number>) -> List<Object> {
       array(
         select condition_id from {access.coverage()}
         where coverage.part_id = part.id order by condition_id
-      ) as condition_ids
+      ) as condition_ids,
+      coalesce(hold.state, 'in_store') as status, hold.id as hold_id
     from {access.labels()}
     join {access.parts()} on part.id = label.part_id
     join {access.gifts()} on gift.number = part.gift
+    left join {access.held_parts()} on held_part.part_id = part.id and held_part.is_active
+    left join {access.holds()} on hold.id = held_part.hold_id
     where label.object = any({wanted}) and label.is_current order by label.id
     """)
 

@@ -118,5 +118,33 @@ pub Migrations is db.Schema {
     db_rules.on_delete("condition_is_kept", "condition", "false"),
     db_rules.on_update("coverage_never_changes", "coverage", "false"),
     db_rules.on_delete("coverage_is_kept", "coverage", "false"),
+    db.step(
+      "create_hold",
+      """
+        create table hold (
+          id bigserial primary key,
+          state text not null,
+          opened_on date not null,
+          closed_on date);
+        create table held_part (
+          id bigserial primary key,
+          hold_id bigint not null references hold,
+          part_id bigint not null references part,
+          number text not null references label (number),
+          is_active boolean not null default true);
+        create index held_part_by_hold on held_part (hold_id, id);
+        create index held_part_by_part on held_part (part_id);
+        create unique index one_active_hold on held_part (part_id) where is_active
+        """,
+    ),
+    db.step(
+      "create_loan",
+      """
+        create table loan (
+          id bigint primary key references hold,
+          borrower text not null,
+          due_on date not null)
+        """,
+    ),
   ]
 }

@@ -11,6 +11,7 @@ import server/http
 import ./access { Role }
 import ./accounts
 import ./database
+import ./loans
 import ./conditions
 import ./catalog
 import ./intake
@@ -21,6 +22,7 @@ fn add_routes(edit router: http.Router<Text>) {
   intake.add_routes(edit router)
   catalog.add_routes(edit router)
   conditions.add_routes(edit router)
+  loans.add_routes(edit router)
   router.health("/healthz", () => true)
 }
 

@@ -33,13 +33,15 @@ pub data Breach { condition_id: Int, kind: Kind, part_ids: List<Int> }
 pub data Refusal { unavailable: List<Part>, breaches: List<Breach> }
 
 // Only `clear` makes one, and the code that acts on parts takes them from here.
-pub check Cleared { pub action: Action, pub parts: List<Part> }
+pub check Cleared { pub action: Action, pub parts: List<Part>, pub day: Date }
 
 // Decides whether `action` may be done with all of `parts`. `restrictions` has to have every
 // condition that's on any of them.
 pub fn clear(action: Action, parts: [Part], restrictions: [Restriction], today: Date) -> Cleared {
   claim succeeds == is_allowed(action, parts, restrictions, today)
-  claim if succeeds { result.action == action and result.parts == parts }
+  claim if succeeds {
+    result.action == action and result.parts == parts and result.day == today
+  }
 
   // Nothing that's away, on show or gone is used again.
   claim if succeeds {
@@ -64,7 +66,7 @@ pub fn clear(action: Action, parts: [Part], restrictions: [Restriction], today: 
     fail Refusal { unavailable, breaches }
   }
 
-  Cleared { action, parts: copy parts }
+  Cleared { action, parts: copy parts, day: today }
 }
 
 fn Restriction.breach(self, action: Action, chosen: Set<Int>, today: Date) -> Breach? {

@@ -72,6 +72,7 @@ pub data ShownPart is Json {
   credit_line: Text,
   former_numbers: List<Text>,
   condition_ids: List<Int>,
+  status: Text,
 }
 
 // Returns the part that a part's number leads to.
@@ -83,3 +84,17 @@ pub fn part_at(number: Str) -> ShownPart {
 }
 
 pub fn condition_ids(number: Str) -> List<Int> { part_at(number).condition_ids }
+
+pub fn lend(numbers: List<Text>, due_on: Str = "2028-01-01") -> Reply {
+  body = json.object().put("borrower", "County Hall").put("due_on", due_on).put("numbers", numbers)
+  curator().post("/loans", body.finish())
+}
+
+data Obstacle is Json { reason: Text, parts: List<Text> }
+
+// Returns each reason for a refusal, followed by the parts that it names.
+pub fn obstacles(reply: Reply) -> List<Text> {
+  expect reply.status() == 409 and reply.text_at("code") == "blocked"
+  found = json.decode<List<Obstacle>>(reply.json_at("details"))
+  found.map(obstacle => "{obstacle.reason} {obstacle.parts.join(" ")}")
+}

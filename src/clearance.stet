@@ -1,0 +1,83 @@
+// Finds the parts that a request names, and asks the rules whether they may be acted on.
+import error
+import json { Json }
+import server/db { Tx }
+import ./access
+import ./fields
+import ./labels
+import ./numbers { Number }
+import ./replies
+import ./rules { Action, Cleared, Part, Refusal, Restriction }
+
+// Returns the parts that these numbers name, once each and in order. A part's number names that
+// part, even if it's a former one. A gift's or an object's names what's still in it.
+pub fn select(edit tx: Tx, wanted: [Number]) -> List<Part> {
+  levels = numbers.levels_of(edit tx, wanted)
+  links = labels.links(edit tx, wanted)
+  parts = Map.of(load(edit tx, links.map(link => link.part_id)), part => (part.id, copy part))
+
+  named = links.filter(link => {
+    levels[link.number] is :part or (link.is_current and parts[link.part_id].status != :disposed)
+  })
+
+  empty = Set.of(wanted).difference(Set.of(named.map(link => copy link.number)))
+  if not empty.is_empty() {
+    problem = error.conflict("nothing is left under some of these numbers", code: "empty_number")
+    fail replies.with_details(problem, empty.keys())
+  }
+
+  Set.of(named.map(link => link.part_id)).map(id => copy parts[id])
+}
+
+pub fn load(edit tx: Tx, part_ids: [Int]) -> List<Part> {
+  tx.all<Part>("""
+    select label.part_id as id, label.number, coalesce(hold.state, 'in_store') as status
+    from {access.labels()}
+    left join {access.held_parts()} on held_part.part_id = label.part_id and held_part.is_active
+    left join {access.holds()} on hold.id = held_part.hold_id
+    where label.part_id = any({part_ids}) and label.is_current order by label.id
+    """)
+}
+
+// Fails with 409, and every reason, unless `action` may be done with all of `parts` today.
+pub fn check_action(edit tx: Tx, action: Action, parts: [Part]) -> Cleared {
+  restrictions = tx.all<Restriction>("""
+    select condition.id, condition.kind, condition.until, array(
+      select coverage.part_id from {access.coverage()}
+      where coverage.condition_id = condition.id and not exists (
+        select 1 from {access.held_parts()} join {access.holds()} on hold.id = held_part.hold_id
+        where held_part.part_id = coverage.part_id and hold.state = 'disposed')
+      order by coverage.part_id
+    ) as part_ids
+    from {access.conditions()}
+    where condition.id in (
+      select condition_id from {access.coverage()} where part_id = any({parts.map(part => part.id)}))
+    order by condition.id
+    """)
+
+  rules.clear(action, parts, restrictions, fields.today()) catch refusal {
+    problem =
+      error.conflict("a condition, loan, exhibit or disposal is in the way", code: "blocked")
+    fail replies.with_details(problem, obstacles(edit tx, refusal))
+  }
+}
+
+// `reason` is a part's status or a condition's kind.
+data Obstacle is Json { reason: Text, condition_id: Int? = none, parts: List<Number> }
+
+fn obstacles(edit tx: Tx, refusal: Refusal) -> List<Obstacle> {
+  var found = List<Obstacle>()
+  for status, parts in refusal.unavailable.group_by(part => part.status) {
+    found.push(Obstacle { reason: status.name, parts: parts.map(part => copy part.number) })
+  }
+
+  var named = Set<Int>()
+  for breach in refusal.breaches { named.extend(breach.part_ids) }
+  number_of = Map.of(load(edit tx, named.keys()), part => (part.id, copy part.number))
+  for breach in refusal.breaches {
+    parts = breach.part_ids.map(id => copy number_of[id])
+    found.push(Obstacle { reason: breach.kind.name, condition_id: breach.condition_id, parts })
+  }
+
+  found
+}

@@ -1,0 +1,64 @@
+// A loan, an exhibit and a disposal each put a hold on their parts. A unique index allows a part
+// only one active hold, and a completed disposal's is never released.
+import error
+import format
+import json { Json }
+import sql { Row }
+import server/db { Tx }
+import server/http
+import server/row
+import ./access { Curator }
+import ./fields
+import ./numbers { Number }
+import ./rules { Cleared }
+
+// The states of an active hold have the names of the statuses that they give its parts.
+pub type State = on_loan | returned
+pub State is Json
+pub State is Row
+
+pub data Filter is http.Query { state: State? = none }
+
+// Returns the new hold's id, which is also that of its loan, exhibit or disposal.
+pub fn place(curator: Curator, edit tx: Tx, cleared: Cleared) -> Int {
+  state: State = match cleared.action {
+    :lend => :on_loan
+    else => panic("this action places no hold")
+  }
+
+  id = row.required(tx.execute_one<Int>("""
+    insert into {access.holds_to_manage(curator)} (state, opened_on)
+    values ({state}, {cleared.day}) returning id
+    """))
+
+  held = cleared.parts.map(part => HeldPart { hold_id: id, part_id: part.id, number: part.number })
+  _ = tx.insert_all(access.held_parts_to_manage(curator), held)
+  id
+}
+
+data HeldPart is Row { hold_id: Int, part_id: Int, number: Number }
+
+// Frees all of a hold's parts. Fails with 409 unless its state is `from`.
+pub fn release(curator: Curator, edit tx: Tx, id: Int, from: State, to: State) {
+  changed = tx.execute_and_count("""
+    update {access.holds_to_manage(curator)} set state = {to}, closed_on = {fields.today()}
+    where id = {id} and state = {from}
+    """)
+
+  if changed == 0 { fail already_closed() }
+  tx.execute(
+    "update {access.held_parts_to_manage(curator)} set is_active = false where hold_id = {id}"
+  )
+}
+
+fn already_closed() -> error.Error { error.conflict("it's already closed", code: "closed") }
+
+// A loan, an exhibit or a disposal, with the numbers that its parts had at the time.
+pub data WithParts<T> { record: format.Flat<T>, parts: List<Number> }
+pub WithParts<T: Json> is Json
+
+pub fn with_parts<T>(edit tx: Tx, id: Int, take record: T) -> WithParts<T> {
+  parts =
+    tx.all<Number>("select number from {access.held_parts()} where hold_id = {id} order by id")
+  WithParts { record: format.Flat(record), parts }
+}
