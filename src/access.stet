@@ -125,3 +125,9 @@ Loans is tables.Shared { name = "loan" }
 
 pub fn loans() -> sql.Rows<Loans> { Loans.rows().read_only() }
 pub fn loans_to_manage(_: Curator) -> sql.Writable<Loans, sql.Everyone> { Loans.rows() }
+
+pub type Exhibits {}
+Exhibits is tables.Shared { name = "exhibit" }
+
+pub fn exhibits() -> sql.Rows<Exhibits> { Exhibits.rows().read_only() }
+pub fn exhibits_to_manage(_: Curator) -> sql.Writable<Exhibits, sql.Everyone> { Exhibits.rows() }

@@ -146,5 +146,9 @@ pub Migrations is db.Schema {
           due_on date not null)
         """,
     ),
+    db.step(
+      "create_exhibit",
+      "create table exhibit (id bigint primary key references hold, title text not null)",
+    ),
   ]
 }

@@ -13,7 +13,7 @@ import ./numbers { Number }
 import ./rules { Cleared }
 
 // The states of an active hold have the names of the statuses that they give its parts.
-pub type State = on_loan | returned
+pub type State = on_loan | returned | on_exhibit | closed
 pub State is Json
 pub State is Row
 
@@ -23,6 +23,7 @@ pub data Filter is http.Query { state: State? = none }
 pub fn place(curator: Curator, edit tx: Tx, cleared: Cleared) -> Int {
   state: State = match cleared.action {
     :lend => :on_loan
+    :exhibit => :on_exhibit
     else => panic("this action places no hold")
   }
 

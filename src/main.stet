@@ -11,6 +11,7 @@ import server/http
 import ./access { Role }
 import ./accounts
 import ./database
+import ./exhibits
 import ./loans
 import ./conditions
 import ./catalog
@@ -23,6 +24,7 @@ fn add_routes(edit router: http.Router<Text>) {
   catalog.add_routes(edit router)
   conditions.add_routes(edit router)
   loans.add_routes(edit router)
+  exhibits.add_routes(edit router)
   router.health("/healthz", () => true)
 }
 

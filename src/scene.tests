@@ -90,6 +90,11 @@ pub fn lend(numbers: List<Text>, due_on: Str = "2028-01-01") -> Reply {
   curator().post("/loans", body.finish())
 }
 
+pub fn exhibit(numbers: List<Text>) -> Reply {
+  curator()
+    .post("/exhibits", json.object().put("title", "Tea time").put("numbers", numbers).finish())
+}
+
 data Obstacle is Json { reason: Text, parts: List<Text> }
 
 // Returns each reason for a refusal, followed by the parts that it names.
