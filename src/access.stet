@@ -131,3 +131,9 @@ Exhibits is tables.Shared { name = "exhibit" }
 
 pub fn exhibits() -> sql.Rows<Exhibits> { Exhibits.rows().read_only() }
 pub fn exhibits_to_manage(_: Curator) -> sql.Writable<Exhibits, sql.Everyone> { Exhibits.rows() }
+
+pub type Disposals {}
+Disposals is tables.Shared { name = "disposal" }
+
+pub fn disposals() -> sql.Rows<Disposals> { Disposals.rows().read_only() }
+pub fn disposals_to_manage(_: Curator) -> sql.Writable<Disposals, sql.Everyone> { Disposals.rows() }

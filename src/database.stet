@@ -150,5 +150,9 @@ pub Migrations is db.Schema {
       "create_exhibit",
       "create table exhibit (id bigint primary key references hold, title text not null)",
     ),
+    db.step(
+      "create_disposal",
+      "create table disposal (id bigint primary key references hold, reason text not null)",
+    ),
   ]
 }

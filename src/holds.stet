@@ -4,16 +4,26 @@ import error
 import format
 import json { Json }
 import sql { Row }
+import time { Date }
 import server/db { Tx }
 import server/http
 import server/row
 import ./access { Curator }
+import ./clearance
 import ./fields
 import ./numbers { Number }
 import ./rules { Cleared }
 
 // The states of an active hold have the names of the statuses that they give its parts.
-pub type State = on_loan | returned | on_exhibit | closed
+pub type State =
+  | on_loan
+  | returned
+  | on_exhibit
+  | closed
+  | proposed_for_disposal
+  | withdrawn
+  | disposed
+
 pub State is Json
 pub State is Row
 
@@ -24,7 +34,8 @@ pub fn place(curator: Curator, edit tx: Tx, cleared: Cleared) -> Int {
   state: State = match cleared.action {
     :lend => :on_loan
     :exhibit => :on_exhibit
-    else => panic("this action places no hold")
+    :propose_disposal => :proposed_for_disposal
+    :regroup | :complete_disposal => panic("this action places no hold")
   }
 
   id = row.required(tx.execute_one<Int>("""
@@ -41,18 +52,33 @@ data HeldPart is Row { hold_id: Int, part_id: Int, number: Number }
 
 // Frees all of a hold's parts. Fails with 409 unless its state is `from`.
 pub fn release(curator: Curator, edit tx: Tx, id: Int, from: State, to: State) {
-  changed = tx.execute_and_count("""
-    update {access.holds_to_manage(curator)} set state = {to}, closed_on = {fields.today()}
-    where id = {id} and state = {from}
-    """)
-
-  if changed == 0 { fail already_closed() }
+  must_be(edit tx, id, from)
+  close(curator, edit tx, id, to, fields.today())
   tx.execute(
     "update {access.held_parts_to_manage(curator)} set is_active = false where hold_id = {id}"
   )
 }
 
-fn already_closed() -> error.Error { error.conflict("it's already closed", code: "closed") }
+// This asks the rules again, since a condition or a part may have been recorded after the proposal.
+pub fn complete_disposal(curator: Curator, edit tx: Tx, id: Int) {
+  must_be(edit tx, id, :proposed_for_disposal)
+  part_ids = tx.all<Int>("select part_id from {access.held_parts()} where hold_id = {id}")
+  parts = clearance.load(edit tx, part_ids)
+  cleared = clearance.check_action(edit tx, :complete_disposal, parts)
+  close(curator, edit tx, id, :disposed, cleared.day)
+}
+
+fn must_be(edit tx: Tx, id: Int, state: State) {
+  if tx.one<State>("select state from {access.holds()} where id = {id}") != some(state) {
+    fail error.conflict("it's already closed", code: "closed")
+  }
+}
+
+fn close(curator: Curator, edit tx: Tx, id: Int, state: State, day: Date) {
+  tx.must_change(
+    "update {access.holds_to_manage(curator)} set state = {state}, closed_on = {day} where id = {id}"
+  )
+}
 
 // A loan, an exhibit or a disposal, with the numbers that its parts had at the time.
 pub data WithParts<T> { record: format.Flat<T>, parts: List<Number> }

@@ -7,6 +7,7 @@ import server/verbs { Verbs }
 import ./access { Volunteer }
 import ./catalog
 import ./replies { Saved, saved }
+import ./clearance
 import ./conditions { Terms }
 import ./labels
 import ./numbers { Number }
@@ -66,7 +67,7 @@ data NewPart is Json { name: Name }
 fn record_part(volunteer: Volunteer, edit tx: Tx, object: Number, new: NewPart) -> Saved<Number> {
   numbers.must_exist(edit tx, object, :object)
   gift = numbers.parent_of(object)
-  siblings = labels.links(edit tx, [object]).map(link => link.part_id)
+  siblings = clearance.select(edit tx, [object]).map(part => part.id)
   saved(add_parts(volunteer, edit tx, gift, object, [new.name], siblings)[0])
 }
 

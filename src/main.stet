@@ -11,6 +11,7 @@ import server/http
 import ./access { Role }
 import ./accounts
 import ./database
+import ./disposals
 import ./exhibits
 import ./loans
 import ./conditions
@@ -25,6 +26,7 @@ fn add_routes(edit router: http.Router<Text>) {
   conditions.add_routes(edit router)
   loans.add_routes(edit router)
   exhibits.add_routes(edit router)
+  disposals.add_routes(edit router)
   router.health("/healthz", () => true)
 }
 

@@ -95,6 +95,15 @@ pub fn exhibit(numbers: List<Text>) -> Reply {
     .post("/exhibits", json.object().put("title", "Tea time").put("numbers", numbers).finish())
 }
 
+pub fn propose(numbers: List<Text>) -> Reply {
+  curator().post("/disposals", json.object().put("reason", "Moth").put("numbers", numbers).finish())
+}
+
+pub fn dispose_of(numbers: List<Text>) {
+  id = propose(numbers).int_at("id")
+  expect curator().post("/disposals/{id}/complete", "").text_at("state") == "disposed"
+}
+
 data Obstacle is Json { reason: Text, parts: List<Text> }
 
 // Returns each reason for a refusal, followed by the parts that it names.

@@ -1,0 +1,78 @@
+// The curator proposes a disposal, and later completes or withdraws it. The rows of what's disposed
+// of stay in the register.
+import error
+import json { Json }
+import sql { Row }
+import time { Date }
+import server/db { Page, Tx }
+import server/http { Created }
+import server/verbs { Verbs }
+import ./access { Curator, Volunteer }
+import ./clearance
+import ./fields { Paging, Wording }
+import ./holds { Filter, State, WithParts }
+import ./numbers { NumberList }
+import ./replies { Saved, saved }
+
+pub fn add_routes(edit router: http.Router<Text>) {
+  router.query("GET /disposals", list)
+  router.query("GET /disposals/:id", show)
+  router.change_then(
+    "POST /disposals",
+    open_proposal,
+    (_, tx, id) => Created(try find(edit tx, id)),
+  )
+  router.change_then("POST /disposals/:id/complete", complete, (_, tx, id) => find(edit tx, id))
+  router.change_then("POST /disposals/:id/withdraw", withdraw, (_, tx, id) => find(edit tx, id))
+}
+
+data Disposal is Json, Row {
+  id: Int,
+  reason: Text,
+  state: State,
+  opened_on: Date,
+  closed_on: Date?,
+}
+
+fn all_disposals() -> sql.Rows<Disposal> {
+  "select * from {access.disposals()} join {access.holds()} using (id)"
+}
+
+fn find(edit tx: Tx, id: Int) -> WithParts<Disposal>? {
+  disposal = try tx.find<Disposal>(all_disposals(), id)
+  holds.with_parts(edit tx, id, disposal)
+}
+
+fn show(_: Volunteer, edit tx: Tx, id: Int) -> WithParts<Disposal> {
+  error.found(find(edit tx, id))
+}
+
+fn list(_: Volunteer, edit tx: Tx, filter: Filter, paging: Paging) -> Page<Disposal> {
+  var rows = all_disposals()
+  if filter.state is some(state) { rows = rows.where("state = {state}") }
+  tx.page<Disposal>(rows, "id", paging.page())
+}
+
+data Proposal is Json { reason: Wording, numbers: NumberList }
+
+fn open_proposal(curator: Curator, edit tx: Tx, new: Proposal) -> Saved<Int> {
+  parts = clearance.select(edit tx, new.numbers)
+  id = holds.place(curator, edit tx, clearance.check_action(edit tx, :propose_disposal, parts))
+  tx.execute(
+    "insert into {access.disposals_to_manage(curator)} (id, reason) values ({id}, {new.reason})"
+  )
+
+  saved(id)
+}
+
+fn complete(curator: Curator, edit tx: Tx, id: Int) -> Saved<Int> {
+  _ = error.found(tx.find<Disposal>(all_disposals(), id))
+  holds.complete_disposal(curator, edit tx, id)
+  saved(id)
+}
+
+fn withdraw(curator: Curator, edit tx: Tx, id: Int) -> Saved<Int> {
+  _ = error.found(tx.find<Disposal>(all_disposals(), id))
+  holds.release(curator, edit tx, id, from: :proposed_for_disposal, to: :withdrawn)
+  saved(id)
+}
