@@ -10,4 +10,10 @@ limits src/main.stet
   only src/numbers may use src/access.numbers_to_issue
   only src/labels may use src/access.labels_to_attach
   only src/holds may use src/access.holds_to_manage, src/access.held_parts_to_manage
+
+  // Regrouping can't reach a part's donor or its conditions.
+  only src/intake may use src/access.gifts_to_record, src/access.parts_to_record
+  only src/conditions may use src/access.conditions_to_record, src/access.coverage_to_record
+  only src/intake may use src/conditions.cover
+
   nobody may use db.unchecked

@@ -74,6 +74,7 @@ Objects is tables.Shared { name = "object" }
 
 pub fn objects() -> sql.Rows<Objects> { Objects.rows().read_only() }
 pub fn objects_to_record(_: Volunteer) -> sql.Writable<Objects, sql.Everyone> { Objects.rows() }
+pub fn objects_to_form(_: Curator) -> sql.Writable<Objects, sql.Everyone> { Objects.rows() }
 
 pub type Parts {}
 Parts is tables.Shared { name = "part" }

@@ -67,6 +67,10 @@ data NewPart is Json { name: Name }
 fn record_part(volunteer: Volunteer, edit tx: Tx, object: Number, new: NewPart) -> Saved<Number> {
   numbers.must_exist(edit tx, object, :object)
   gift = numbers.parent_of(object)
+  if gift == numbers.mixed_sets {
+    fail error.conflict("record the part under its gift, and then form a set", code: "mixed_set")
+  }
+
   siblings = clearance.select(edit tx, [object]).map(part => part.id)
   saved(add_parts(volunteer, edit tx, gift, object, [new.name], siblings)[0])
 }

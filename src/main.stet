@@ -11,6 +11,7 @@ import server/http
 import ./access { Role }
 import ./accounts
 import ./database
+import ./regrouping
 import ./disposals
 import ./exhibits
 import ./loans
@@ -27,6 +28,7 @@ fn add_routes(edit router: http.Router<Text>) {
   loans.add_routes(edit router)
   exhibits.add_routes(edit router)
   disposals.add_routes(edit router)
+  regrouping.add_routes(edit router)
   router.health("/healthz", () => true)
 }
 

@@ -13,6 +13,9 @@ pub type Number = Text where 1 <= it.size <= 100
 
 pub type NumberList = List<Number> where 1 <= it.size <= 1000, "needs 1 to 1000 numbers"
 
+// An object whose parts come from several gifts is numbered under this, as SET.3.
+pub const mixed_sets: Str = "SET"
+
 // What a number was issued for.
 pub type Level = gift | object | part
 pub Level is Json

@@ -104,6 +104,16 @@ pub fn dispose_of(numbers: List<Text>) {
   expect curator().post("/disposals/{id}/complete", "").text_at("state") == "disposed"
 }
 
+pub fn regrouping_body(numbers: List<Text>) -> Text {
+  json.object().put("title", "Regrouped").put("numbers", numbers).finish()
+}
+
+pub fn make_set(numbers: List<Text>) -> Reply { curator().post("/sets", regrouping_body(numbers)) }
+
+pub fn split_off(object: Str, numbers: List<Text>) -> Reply {
+  curator().post("/objects/{object}/split", regrouping_body(numbers))
+}
+
 data Obstacle is Json { reason: Text, parts: List<Text> }
 
 // Returns each reason for a refusal, followed by the parts that it names.
