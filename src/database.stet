@@ -3,6 +3,32 @@ import server/db
 import server/db_rules
 import server/idempotency_sql
 
+// No condition that's in force bans this hold, or has a part that it would leave behind.
+// rules.stet has already decided that, but only on the rows that it was given. This is part of a
+// migration, so don't edit it.
+const keeps_conditions: Literal = """
+  not exists (
+    select 1 from condition
+    where condition.id in (
+        select coverage.condition_id
+        from held_part join coverage on coverage.part_id = held_part.part_id
+        where held_part.hold_id = new.id)
+      and (condition.until is null or condition.until >= coalesce(new.closed_on, new.opened_on))
+      and case condition.kind
+        when 'no_loan' then new.state = 'on_loan'
+        when 'no_exhibit' then new.state = 'on_exhibit'
+        when 'no_disposal' then new.state in ('proposed_for_disposal', 'disposed')
+        when 'keep_together' then new.state in ('on_loan', 'proposed_for_disposal', 'disposed')
+          and exists (
+            select 1 from coverage
+            where coverage.condition_id = condition.id and not exists (
+              select 1 from held_part join hold on hold.id = held_part.hold_id
+              where held_part.part_id = coverage.part_id
+                and (hold.id = new.id or hold.state = 'disposed')))
+        else false
+      end)
+  """
+
 pub type Migrations {}
 
 // At startup the server runs any of these that it hasn't run before. To change a table, add a step
@@ -153,6 +179,35 @@ pub Migrations is db.Schema {
     db.step(
       "create_disposal",
       "create table disposal (id bigint primary key references hold, reason text not null)",
+    ),
+    db_rules.on_insert("new_hold_keeps_conditions", "hold", keeps_conditions),
+    db_rules.on_update("changed_hold_keeps_conditions", "hold", keeps_conditions),
+    db_rules.on_update(
+      "hold_closes_once",
+      "hold",
+      """
+        (old.state, new.state) in (
+          ('on_loan', 'returned'),
+          ('on_exhibit', 'closed'),
+          ('proposed_for_disposal', 'withdrawn'),
+          ('proposed_for_disposal', 'disposed'))
+        """,
+    ),
+    db_rules.on_update(
+      "part_is_freed_with_its_hold",
+      "held_part",
+      """
+        not new.is_active and new.hold_id = old.hold_id and new.part_id = old.part_id
+          and exists (
+            select 1 from hold
+            where hold.id = new.hold_id and hold.state in ('returned', 'closed', 'withdrawn'))
+        """,
+    ),
+    db_rules.on_delete("held_part_is_kept", "held_part", "false"),
+    db_rules.on_insert(
+      "held_part_is_not_regrouped",
+      "label",
+      "not exists (select 1 from held_part where part_id = new.part_id and is_active)",
     ),
   ]
 }

@@ -1,0 +1,110 @@
+// The database refuses a write that breaks a rule, even if a route were to send one.
+import keys
+import sql { Statement }
+import server/db { Db }
+import server/scenarios
+import server/test_db
+import ./scene { add_condition, add_gift, add_object, dispose_of, lend, propose, with_server }
+
+with scenarios, Keys, keys.KeyChecks = scene.fake_keys()
+
+// Runs `writes` in a transaction of their own, and expects the rule or index named `by` to refuse
+// it.
+fn expect_refusal(by: Str, writes: [Statement]) {
+  with db.Pool = db.new_pool(), Db = test_db.of_scene() {
+    db.transaction(tx => {
+      for write in writes { tx.execute(write) }
+    }) catch problem {
+      expect "{problem.detail()}".contains(by)
+      return
+    }
+  }
+
+  panic("{by} let a bad write through")
+}
+
+fn hold_part(state: Str, part_id: Int) -> List<Statement> {
+  [
+    "insert into hold (id, state, opened_on) values (99, {state}, '2027-03-01')",
+    """
+      insert into held_part (hold_id, part_id, number)
+      select 99, part_id, number from label where part_id = {part_id}
+      """,
+  ]
+}
+
+test "numbers, donors and conditions can't be changed or removed" {
+  with_server(() => {
+    (gift, _) = (add_gift("Ada"), add_gift("Ben"))
+    _ = add_object(gift, "Doll")
+    _ = add_condition(gift, "no_loan", [add_object(gift, "Cup")])
+    expect_refusal("number_is_never_freed", [
+      "insert into catalog_number values ('2027.3', '2027', 3, 'gift')",
+      "delete from catalog_number where number = '2027.3'",
+    ])
+
+    expect_refusal("number_never_changes", ["update catalog_number set level = 'part'"])
+    expect_refusal("gift_never_changes", ["update gift set donor = 'Cy'"])
+    expect_refusal("gift_is_kept", ["delete from gift where donor = 'Ben'"])
+    expect_refusal("part_keeps_its_donor", ["update part set gift = '2027.2' where id = 1"])
+    expect_refusal("part_has_a_current_number", ["update label set is_current = false"])
+    expect_refusal("label_is_only_retired", ["update label set object = '2027.1.1'"])
+    expect_refusal("condition_never_changes", ["update condition set kind = 'other'"])
+    expect_refusal("coverage_never_changes", ["update coverage set part_id = 1"])
+    expect_refusal("coverage_is_kept", ["delete from coverage"])
+  })
+}
+
+test "a former number can't be removed" {
+  with_server(() => {
+    gift = add_gift("Ada")
+    _ = scene.make_set([add_object(gift, "Cup"), add_object(gift, "Saucer")])
+    expect_refusal("label_is_kept", ["delete from label where not is_current"])
+  })
+}
+
+test "a hold can't break a donor's condition" {
+  with_server(() => {
+    gift = add_gift("Ada")
+    pair = add_object(gift, "Pair", ["cup", "saucer"])
+    (kind, state) = each(
+      ("keep_together", "on_loan"),
+      ("keep_together", "proposed_for_disposal"),
+      ("no_loan", "on_loan"),
+      ("no_exhibit", "on_exhibit"),
+      ("no_disposal", "proposed_for_disposal"),
+    )
+
+    _ = add_condition(gift, kind, [pair], until: "2027-03-01")
+    expect_refusal("new_hold_keeps_conditions", hold_part(state, part_id: 1))
+  })
+}
+
+test "a disposal can't be completed against a later condition" {
+  with_server(() => {
+    gift = add_gift("Ada")
+    _ = propose(["{add_object(gift, "Pair", ["cup", "saucer"])}.1"])
+    _ = add_condition(gift, each("keep_together", "no_disposal"), [gift])
+    expect_refusal("changed_hold_keeps_conditions", [
+      "update hold set state = 'disposed', closed_on = '2027-03-01'",
+    ])
+  })
+}
+
+test "a held part can't be promised again, freed or regrouped" {
+  with_server(() => {
+    pair = add_object(add_gift("Ada"), "Pair", ["cup", "saucer"])
+    dispose_of(["{pair}.1"])
+    _ = lend(["{pair}.2"])
+    part_id = each(1, 2)
+    expect_refusal("one_active_hold", hold_part("on_exhibit", part_id))
+    expect_refusal("hold_closes_once", ["update hold set state = 'withdrawn' where id = 1"])
+    expect_refusal("part_is_freed_with_its_hold", ["update held_part set is_active = false"])
+    expect_refusal("held_part_is_kept", ["delete from held_part"])
+    expect_refusal("held_part_is_not_regrouped", [
+      "insert into catalog_number values ('2027.1.1.3', '2027.1.1', 3, 'part')",
+      "update label set is_current = false where part_id = 2",
+      "insert into label (number, object, part_id) values ('2027.1.1.3', '2027.1.1', 2)",
+    ])
+  })
+}
