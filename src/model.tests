@@ -1,0 +1,227 @@
+// Runs generated steps on the server and on a plain model, which is written from SPEC.md and
+// NOTES.md and calls none of the program's code.
+import json
+import keys
+import server/scenarios { Reply }
+import ./scene { add_gift, curator, issued, look_up, part_at, with_server }
+
+with scenarios, Keys, keys.KeyChecks = scene.fake_keys()
+
+// A Pick chooses among the numbers, the things or the holds so far.
+type Pick = Int where 0 <= it < 40
+data Picks { first: Pick, second: Pick? }
+type Wish = keep_together | no_loan | no_exhibit | no_regrouping | no_disposal | other
+
+type Step =
+  | record_object(Bool)
+  | record_part(Pick)
+  | condition(Wish, Picks)
+  | lend(Picks)
+  | exhibit(Picks)
+  | propose(Picks)
+  | release(Pick)
+  | complete(Pick)
+  | split(Picks)
+  | form_set(Picks)
+
+// Every run is long, since the hard cases take several steps to set up.
+type Steps = [Step; 40]
+
+// `numbers` has the current one last. `hold` is the id of its loan, exhibit or disposal, or 0.
+data Thing { gift: Text, numbers: List<Text>, conditions: List<Int>, status: Text, hold: Int = 0 }
+data Promise { id: Int, wish: Wish, whole_gift: Text? }
+data Hold { id: Int, path: Text, release_by: Text }
+
+data Model {
+  issued: List<Text> = [],
+  things: List<Thing> = [],
+  promises: List<Promise> = [],
+  holds: List<Hold> = [],
+}
+
+const donors = [("2027.1", "Ada"), ("2027.2", "Ben")]
+
+fn above(number: Str) -> Text { number.cut_last('.').0 }
+fn Thing.number(self) -> Text { @numbers[@numbers.size - 1] }
+fn Thing.is_here(self) -> Bool { @status != "disposed" }
+
+fn Thing.answers_to(self, number: Str) -> Bool {
+  @gift == number or @numbers.any(own => own == number or above(own) == number)
+}
+
+fn Model.issue(edit self, parent: Str) -> Text {
+  number = "{parent}.{@issued.count(other => above(other) == parent) + 1}"
+  @issued.push(number)
+  number
+}
+
+fn Model.picked(self, picks: Picks) -> List<Text> {
+  [picks.first, picks.second else picks.first].map(pick => copy @issued[pick % @issued.size])
+}
+
+fn Model.matching(self, fits: fn(Thing) -> Bool) -> List<Int> {
+  List.filled_by(@things.size, index => index).filter(index => fits(@things[index]))
+}
+
+// The things that a request acts on, or none if one of its numbers names nothing.
+fn Model.named(self, numbers: [Text]) -> List<Int>? {
+  var all = List<Int>()
+  for number in numbers {
+    found = @matching(thing => {
+      thing.numbers.has(number)
+        or (thing.is_here() and (thing.gift == number or above(thing.number()) == number))
+    })
+
+    if found.is_empty() { return none }
+    in_order = found.sorted_by(index => if @things[index].gift == number { 0 } else { @age(index) })
+    for index in in_order { _ = all.push_unique(index) }
+  }
+
+  all
+}
+
+fn Model.age(self, index: Int) -> Int { @issued.find(@things[index].number()) else panic("issued") }
+
+fn Model.allows(self, chosen: [Int], status: Str, ban: Wish) -> Bool {
+  chosen.all(index => @things[index].status == status) and @promises.all(promise => {
+    covered = @matching(thing => thing.is_here() and thing.conditions.has(promise.id))
+    taken = covered.count(index => chosen.has(index))
+    parts_them = promise.wish is :keep_together and ban is :no_loan | :no_disposal
+    taken == 0 or not (promise.wish == ban or (parts_them and taken < covered.size))
+  })
+}
+
+fn expect_conflict(reply: Reply) { expect reply.status() == 409 }
+
+fn Model.add_thing(edit self, object: Str, siblings: [Int]) -> Text {
+  (gift, number) = (above(object), @issue(object))
+  inherited = @promises.filter(promise => {
+    promise.whole_gift == some(gift)
+      or (siblings.size > 0 and siblings.all(index => @things[index].conditions.has(promise.id)))
+  })
+
+  conditions = inherited.map(promise => promise.id)
+  @things.push(Thing { gift, numbers: [number], conditions, status: "in_store" })
+  number
+}
+
+fn Model.record_object(edit self, gift: Str) {
+  object = @issue(gift)
+  expect scene.add_object(gift, "Pair", ["left", "right"]) == object
+  for _ in 0..2 { _ = @add_thing(object, []) }
+}
+
+fn Model.record_part(edit self, pick: Pick) {
+  object = above(@things[pick % @things.size].number())
+  reply = curator().post("/objects/{object}/parts", `{"name":"lid"}`)
+  if above(object) == "SET" { return expect_conflict(reply) }
+  siblings = @named([object]) else return expect_conflict(reply)
+  number = @add_thing(object, siblings)
+  expect issued(reply) == number
+}
+
+fn Model.promise(edit self, wish: Wish, numbers: List<Text>) {
+  covered = @matching(thing => numbers.any(number => thing.answers_to(number)))
+  gift = copy @things[covered[0]].gift
+  reply = scene.post_condition(gift, wish.name, numbers)
+  if covered.any(index => @things[index].gift != gift) { return expect_conflict(reply) }
+
+  id = reply.int_at("id")
+  @promises.push(Promise { id, wish, whole_gift: if numbers.has(gift) { gift } else { none } })
+  for index in covered { @things[index].conditions.push(id) }
+}
+
+fn Model.hold(edit self, reply: Reply, numbers: [Text], ban: Wish) {
+  chosen = @named(numbers) else return expect_conflict(reply)
+  if not @allows(chosen, "in_store", ban) { return expect_conflict(reply) }
+
+  (status, path, release_by) = match ban {
+    :no_loan => ("on_loan", "loans", "return")
+    :no_exhibit => ("on_exhibit", "exhibits", "close")
+    else => ("proposed_for_disposal", "disposals", "withdraw")
+  }
+
+  id = reply.int_at("id")
+  expect reply.json_at("parts") == json.encode(chosen.map(index => @things[index].number()))
+  @holds.push(Hold { id, path: "/{path}/{id}", release_by })
+  for index in chosen {
+    @things[index] = Thing { ..@things[index], status, hold: id }
+  }
+}
+
+fn Model.end_hold(edit self, pick: Pick, completes: Bool) {
+  holds = @holds.filter(hold => not completes or hold.release_by == "withdraw")
+  if holds.is_empty() { return }
+  hold = holds[pick % holds.size]
+  held = @matching(thing => thing.hold == hold.id)
+  reply = curator().post("{hold.path}/{if completes { "complete" } else { hold.release_by }}", "")
+  is_blocked = completes and not @allows(held, "proposed_for_disposal", :no_disposal)
+  if held.is_empty() or is_blocked { return expect_conflict(reply) }
+
+  expect reply.status() == 200
+  status = if completes { "disposed" } else { "in_store" }
+  for index in held { @things[index] = Thing { ..@things[index], status, hold: 0 } }
+}
+
+fn Model.regroup(edit self, numbers: List<Text>, is_split: Bool) {
+  chosen = @named(numbers) else return expect_conflict(scene.make_set(numbers))
+  sources = Set.of(chosen.map(index => above(@things[index].number())))
+  source = sources.key_at(0)
+  reply = if is_split { scene.split_off(source, numbers) } else { scene.make_set(numbers) }
+  leaves_some = (@named([source]) else []).any(index => not chosen.has(index))
+  fits = if is_split { sources.size == 1 and leaves_some } else { sources.size > 1 }
+  if not fits or not @allows(chosen, "in_store", :no_regrouping) { return expect_conflict(reply) }
+
+  gifts = Set.of(chosen.map(index => copy @things[index].gift))
+  object = @issue(if gifts.size == 1 { gifts.key_at(0) } else { "SET" })
+  expect issued(reply) == object
+  for index in chosen {
+    number = @issue(object)
+    @things[index].numbers.push(number)
+  }
+}
+
+fn Model.apply(edit self, step: Step) {
+  match step {
+    :record_object(is_first) => @record_object(if is_first { "2027.1" } else { "2027.2" })
+    :record_part(pick) => @record_part(pick)
+    :condition(wish, picks) => @promise(wish, @picked(picks))
+    :lend(picks) => @hold(scene.lend(@picked(picks)), @picked(picks), :no_loan)
+    :exhibit(picks) => @hold(scene.exhibit(@picked(picks)), @picked(picks), :no_exhibit)
+    :propose(picks) => @hold(scene.propose(@picked(picks)), @picked(picks), :no_disposal)
+    :release(pick) => @end_hold(pick, completes: false)
+    :complete(pick) => @end_hold(pick, completes: true)
+    :split(picks) => @regroup(@picked(picks), is_split: true)
+    :form_set(picks) => @regroup(@picked(picks), is_split: false)
+  }
+}
+
+fn Model.expect_same_register(self) {
+  for number in @issued {
+    found = @matching(thing => thing.answers_to(number)).sorted_by(index => @age(index))
+    entry = look_up(number)
+    expect entry.json_at("leads_to") == json.encode(found.map(index => @things[index].number()))
+    for (gift, donor) in donors {
+      is_theirs = found.any(index => @things[index].gift == gift)
+      expect entry.json_at("gifts").contains("Gift of {donor}") == is_theirs
+    }
+  }
+
+  for thing in @things {
+    shown = part_at(thing.numbers[0])
+    expect shown.former_numbers + [shown.number] == thing.numbers
+    expect donors.any(((gift, donor)) => gift == thing.gift and donor == shown.donor)
+    expect shown.condition_ids == thing.conditions and shown.status == thing.status
+  }
+}
+
+test "the server agrees with a plain model" (steps: Steps) {
+  set_time_limit(5m)
+  with_server(() => {
+    var model = Model {}
+    for (_, donor) in donors { expect add_gift(donor) == model.issue("2027") }
+    for gift in ["2027.1", "2027.2", "2027.1"] { model.record_object(gift) }
+    for step in steps { model.apply(step) }
+    model.expect_same_register()
+  })
+}
