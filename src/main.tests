@@ -1,6 +1,8 @@
 // Who may do what.
+import server/access_test { Customer }
+import server/request_search
 import server/scenarios { anonymous }
-import ./scene { add_account, curator, gift_body, with_server }
+import ./scene { add_account, add_gift, add_object, curator, gift_body, with_server }
 
 with scenarios, Keys, KeyChecks = scene.fake_keys()
 
@@ -13,4 +15,71 @@ test "only a curator hands out tokens, and a new token ends the last one" {
     expect curator().post("/accounts/2/token", "").status() == 201
     expect val.post("/gifts", gift_body("Ada")).status() == 401
   })
+}
+
+const curators_writes = [
+  "/accounts",
+  "/objects/2027.1.1/split",
+  "/sets",
+  "/loans",
+  "/loans/1/return",
+  "/exhibits",
+  "/exhibits/2/close",
+  "/disposals",
+  "/disposals/3/complete",
+  "/disposals/3/withdraw",
+]
+
+const reads = [
+  "/numbers/2027.1",
+  "/gifts",
+  "/objects",
+  "/loans",
+  "/loans/1",
+  "/exhibits",
+  "/exhibits/2",
+  "/disposals",
+  "/disposals/3",
+]
+
+test "a volunteer records and reads, only a curator does more, and a stranger sees nothing" {
+  with_server(() => {
+    val = add_account("val", "volunteer")
+    for (path, body) in [
+      ("/gifts", gift_body("Ada")),
+      ("/gifts/2027.1/objects", `{"title":"Box","parts":["a","b","c"]}`),
+      ("/objects/2027.1.1/parts", `{"name":"d"}`),
+      ("/gifts/2027.1/conditions", `{"kind":"other","wording":"Dust it","covers":["2027.1"]}`),
+    ] {
+      expect anonymous().post(path, body).status() == 401
+      expect val.post(path, body).status() == 201
+    }
+
+    _ = (scene.lend(["2027.1.1.1"]), scene.exhibit(["2027.1.1.2"]), scene.propose(["2027.1.1.3"]))
+    for path in curators_writes { expect val.post(path, "").status() == 403 }
+    for path in reads {
+      expect val.get(path).status() == 200 and anonymous().get(path).status() == 401
+    }
+  })
+}
+
+// Sends each route a request that works, for the search to vary.
+fn set_up_curator(name: Str) -> Customer {
+  (gift, other) = (add_gift(name), add_gift(name))
+  (box, doll) = (add_object(gift, name, ["a", "b", "c", "d"]), add_object(other, name))
+  _ = curator().post("/objects/{box}/parts", `{"name":"e"}`)
+  _ = scene.add_condition(gift, "keep_together", ["{box}.1", "{box}.2"], until: "2027-03-05")
+  _ = (scene.split_off(box, ["{box}.1"]), scene.make_set(["{box}.3", doll]))
+  _ = curator().post("/loans/{scene.lend([gift]).int_at("id")}/return", "")
+  _ = curator().post("/exhibits/{scene.exhibit([box]).int_at("id")}/close", "")
+  _ = curator().post("/disposals/{scene.propose([box, gift]).int_at("id")}/withdraw", "")
+  scene.dispose_of(["{box}.4"])
+  Customer { people: [curator()] }
+}
+
+test "no request makes the server panic or break one of the database's rules" (
+  seed: request_search.Seed,
+) {
+  set_time_limit(5m)
+  request_search.run(with_server, seed, set_up_curator)
 }
