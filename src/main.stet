@@ -42,7 +42,8 @@ pub fn main() {
     fail config.invalid("ADMIN_TOKEN", "it's under 16 bytes, so it could be guessed")
   }
 
-  http_config = http.Config { max_body: 65_536, staff_role: Int(Role.curator) }
+  // This has room for an object whose 1000 parts all have the longest names.
+  http_config = http.Config { max_body: 3_000_000, staff_role: Int(Role.curator) }
 
   // Check the settings first, since a migration can't be undone.
   http_config.validate(host)

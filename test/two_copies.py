@@ -1,0 +1,126 @@
+#!/usr/bin/env python3
+"""Runs two copies of the built server on one database. It races them, and then sends the largest
+requests that the limits allow, and a gift of 10,000 parts, through each route."""
+import json
+import os
+import subprocess
+import time
+import urllib.error
+import urllib.request
+from concurrent.futures import ThreadPoolExecutor
+
+TOKEN = "a token that's only for this script"
+PORTS = [int(os.environ["PORT"]), int(os.environ["PORT"]) + 1]
+
+
+def call(path, body=None, copy=0):
+    request = urllib.request.Request(
+        f"http://127.0.0.1:{PORTS[copy % 2]}{path}",
+        data=None if body is None else json.dumps(body).encode(),
+        headers={"authorization": f"Bearer {TOKEN}", "content-type": "application/json"},
+    )
+    began = time.monotonic()
+    try:
+        reply = urllib.request.urlopen(request, timeout=60)
+    except urllib.error.HTTPError as refusal:
+        reply = refusal
+    text = reply.read()
+    if time.monotonic() - began > 0.3:
+        print(f"{path}: {reply.status} in {time.monotonic() - began:.1f} s, {len(text)} bytes")
+    return reply.status, json.loads(text)
+
+
+def expect(status, path, body=None, copy=0):
+    got, reply = call(path, body, copy)
+    assert got == status, (path, got, str(reply)[:500])
+    return reply
+
+
+def wait_until_up(port):
+    for _ in range(300):
+        try:
+            return urllib.request.urlopen(f"http://127.0.0.1:{port}/healthz", timeout=5)
+        except OSError:
+            time.sleep(0.1)
+    raise SystemExit("the server didn't start")
+
+
+def gift(**more):
+    return {"donor": "Ada", "credit_line": "Gift of Ada", "received_on": "2020-05-01", **more}
+
+
+def loan(numbers):
+    return {"borrower": "County Hall", "due_on": "9999-12-31", "numbers": numbers}
+
+
+def race():
+    number = expect(201, "/gifts", gift())["number"]
+    with ThreadPoolExecutor(8) as pool:
+        def record(i):
+            return expect(201, f"/gifts/{number}/objects", {"title": "Cup"}, i)["number"]
+
+        objects = list(pool.map(record, range(80)))
+        assert sorted(objects) == sorted(f"{number}.{n}" for n in range(1, 81))
+
+        for one, other in zip(objects[:10], objects[10:20]):
+            rivals = [
+                ("/loans", loan([one])),
+                ("/exhibits", {"title": "Tea", "numbers": [one]}),
+                ("/disposals", {"reason": "Chipped", "numbers": [one]}),
+                ("/sets", {"title": "Pair", "numbers": [one, other]}),
+            ]
+            statuses = pool.map(lambda i: call(*rivals[i // 2], copy=i)[0], range(8))
+            assert sorted(statuses) == [201] + [409] * 7
+
+
+def largest_fields():
+    name, wording, description = "🏺" * 200, "🏺" * 1000, "🏺" * 4000
+    terms = [{"kind": "keep_together", "wording": wording}] * 50
+    body = gift(donor=name, credit_line=wording, description=description, conditions=terms)
+    number = expect(201, "/gifts", body)["number"]
+    body = {"title": name, "description": description, "parts": [name] * 1000}
+    parts = expect(201, f"/gifts/{number}/objects", body)["leads_to"]
+    expect(201, f"/gifts/{number}/conditions", {**terms[0], "covers": parts})
+    assert len(expect(409, "/loans", loan(parts[:1]))["details"]) == 51
+    assert expect(201, "/loans", loan(parts))["parts"] == parts
+    expect(400, "/loans", loan(parts + parts[:1]))
+
+
+def large_gift():
+    terms = [{"kind": "keep_together", "wording": "As one collection"}]
+    number = expect(201, "/gifts", gift(conditions=terms))["number"]
+    for _ in range(10):
+        album = expect(201, f"/gifts/{number}/objects", {"title": "Album", "parts": ["stamp"] * 1000})
+    expect(201, f"/gifts/{number}/conditions", {"kind": "other", "wording": "Dry", "covers": [number]})
+    assert len(expect(409, "/loans", loan([album["number"]]))["details"][0]["parts"]) == 9000
+
+    whole = expect(201, "/sets", {"title": "Stamps", "numbers": [number]})["number"]
+    expect(201, f"/objects/{whole}/split", {"title": "Album", "numbers": album["leads_to"]})
+    expect(201, f"/objects/{whole}/parts", {"name": "hinge"})
+    expect(200, f"/loans/{expect(201, '/loans', loan([number]))['id']}/return", {})
+    shown = expect(201, "/exhibits", {"title": "Post", "numbers": [number]})
+    expect(200, f"/exhibits/{shown['id']}/close", {})
+    for ending in ["withdraw", "complete"]:
+        proposal = expect(201, "/disposals", {"reason": "Damp", "numbers": [number]})
+        expect(200, f"/disposals/{proposal['id']}/{ending}", {})
+
+    assert len(expect(200, f"/numbers/{number}")["leads_to"]) == 10_001
+    assert expect(200, f"/numbers/{album['leads_to'][0]}")["gifts"][0]["donor"] == "Ada"
+    for path in ["/gifts", "/objects?word=hinge", "/loans", "/exhibits", "/disposals"]:
+        assert expect(200, path)["items"]
+
+
+servers = []
+try:
+    for port in PORTS:
+        settings = {**os.environ, "PORT": str(port), "ADMIN_TOKEN": TOKEN}
+        servers.append(subprocess.Popen([os.environ["PROGRAM"]], env=settings))
+    for port in PORTS:
+        wait_until_up(port)
+    race()
+    largest_fields()
+    large_gift()
+finally:
+    for server in servers:
+        server.kill()
+        server.wait()
