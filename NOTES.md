@@ -18,3 +18,30 @@
 6. Nothing is promised twice: a part that's on loan, on exhibit, proposed for disposal or disposed
    of isn't lent, exhibited, regrouped or disposed of.
 7. Only a curator regroups, lends, exhibits or disposes of anything.
+
+## Other rules
+- Nobody sees anything without an account, since a donor may be anonymous in the credit line.
+- Days are those of UTC. `received_on` may be up to a day ahead and `due_on` a day behind, for a
+  museum in another time zone. A year has four digits.
+- A condition holds through its `until` day, or for good if it has none.
+- A condition covers only its own gift. The gift's number covers all of it, including what's
+  recorded later. An object's number covers every part that has ever been in that object.
+- A part that's added to an object takes on each condition that covers all of the parts still in
+  it. It starts in store, even if the others are away.
+- A part can't be added to a `SET` object, or to one that has nothing left in it. Record it under
+  its gift, and then form a set.
+- A condition is recorded even if the thing is already on loan or on show. It governs what's done
+  from then on.
+- In `numbers`, a part's former number means that part. A gift's or an object's number means what's
+  still in it and not disposed of, and is refused if that's nothing.
+- One part may be lent, exhibited or disposed of without the rest of its object, unless a condition
+  says otherwise.
+- Things that stay together aren't tied to a companion that has been disposed of. That only arises
+  if the condition or the thing was recorded after that disposal.
+- A split leaves its object at least one part that isn't disposed of. A set takes parts from two or
+  more objects. To add to a set, form a new one.
+- A loan or an exhibit begins when it's recorded, and ends for all of its parts at once. An overdue
+  loan is still a loan. Nothing can be booked ahead.
+- A disposal is checked again when it's completed.
+- A loan, an exhibit or a disposal lists the numbers that its parts had at the time.
+- The list of objects leaves out those that regrouping has emptied, and keeps those disposed of.

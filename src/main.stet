@@ -1,5 +1,14 @@
 // A small museum's register of gifts, objects and their parts. Any number of copies can share the
 // database. database.stet has the tables, and access.stet says who may do what.
+//
+// What must never happen, and what stops it:
+// - A number is given out twice. Each comes from numbers.stet, and the database never frees one.
+// - A former number leads nowhere. A label can be retired, but not changed or deleted.
+// - A part loses its donor or a condition. Those rows can't be changed or deleted.
+// - A condition is broken, or things that stay together are parted. rules.stet is proved to refuse
+//   that, and the database checks each loan, exhibit and disposal again.
+// - A part is promised twice. rules.stet refuses that, and so does a unique index.
+// - A volunteer does a curator's job. access.stet only lets a Curator write those tables.
 
 import cores
 import keys
