@@ -53,6 +53,7 @@ pub data Entry is Json {
   number: Number,
   level: Level,
   is_current: Bool,
+  former_object: Heading?,      // What an object was, if regrouping has emptied it.
   leads_to: List<Number>,       // The numbers that its parts have now.
   gifts: List<Gift>,            // The gifts that those parts came with.
   objects: List<Object>,        // The objects that they're in now, with any other parts of those.
@@ -78,10 +79,18 @@ fn find_entry(edit tx: Tx, number: Number) -> Entry? {
     for part in object.parts { condition_ids.extend(part.condition_ids) }
   }
 
+  is_current = level is :gift or links.any(link => link.is_current)
+  former_object = if is_current {
+    none
+  } else {
+    tx.one<Heading>("select * from {access.objects()} where number = {number}")
+  }
+
   Entry {
     number,
     level,
-    is_current: level is :gift or links.any(link => link.is_current),
+    is_current,
+    former_object,
     leads_to: found.map(part => copy part.number),
     gifts: tx.all<Gift>("select * from {access.gifts()} where number = any({gifts}) order by id"),
     objects,

@@ -17,6 +17,7 @@ test "a cup, a saucer and a lid from one trunk become one object under its gift"
     former = look_up("2027.1.2")
     expect former.json_at("is_current") == "false"
       and former.json_at("leads_to") == `["2027.1.4.2"]`
+    expect former.text_at("former_object.title") == "Saucer"
     expect former.text_at("objects.0.number") == "2027.1.4"
     expect curator().get("/objects").int_at("items.size") == 1
 
