@@ -55,6 +55,21 @@ test "numbers, donors and conditions can't be changed or removed" {
   })
 }
 
+// No other row refers to this condition or this object, so only the rules protect them.
+test "a condition that covers nothing yet can't be removed, nor an empty object renumbered" {
+  with_server(() => {
+    gift = add_gift("Ada")
+    _ = add_condition(gift, "no_loan", [gift])
+    expect_refusal("condition_is_kept", ["delete from condition"])
+    expect_refusal("object_keeps_its_number", [
+      "insert into catalog_number values ('2027.1.1', '2027.1', 1, 'object')",
+      "insert into catalog_number values ('2027.1.2', '2027.1', 2, 'object')",
+      "insert into object (number, title, description) values ('2027.1.1', 'Cup', '')",
+      "update object set number = '2027.1.2'",
+    ])
+  })
+}
+
 test "a former number can't be removed" {
   with_server(() => {
     gift = add_gift("Ada")
