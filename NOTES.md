@@ -8,6 +8,8 @@
   and conditions".
 - **May things that must stay together be split, or shown apart?** For now they may, since SPEC.md
   only ties their loans and disposals. A donor can forbid regrouping with a condition of its own.
+- **Should a new token for account 1 end ADMIN_TOKEN?** For now it doesn't, and only changing the
+  setting does. Otherwise one lost reply could leave the museum with no curator who can sign in.
 
 ## What must always hold
 1. A catalog number is never given out twice, even after a disposal.

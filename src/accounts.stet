@@ -26,7 +26,8 @@ fn add_account(curator: Curator, edit tx: Tx, new: NewAccount) -> Created<Added>
     """)))
 }
 
-// The account's last token stops working. `must_change` fails with 404 if no row matches.
+// The last token that the account was issued stops working. ADMIN_TOKEN is a setting, so it goes on
+// signing in as account 1. `must_change` fails with 404 if no row matches.
 fn replace_token(curator: Curator, edit tx: Tx, id: Int) -> http.Response {
   token = auth.new_token()
   tx.must_change(

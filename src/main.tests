@@ -1,7 +1,7 @@
 // Who may do what.
 import server/access_test { Customer }
 import server/request_search
-import server/scenarios { anonymous }
+import server/scenarios { anonymous, start }
 import ./scene { add_account, add_gift, add_object, curator, gift_body, with_server }
 
 with scenarios, Keys, KeyChecks = scene.fake_keys()
@@ -14,6 +14,21 @@ test "only a curator hands out tokens, and a new token ends the last one" {
     expect val.post("/accounts/2/token", "").status() == 403
     expect curator().post("/accounts/2/token", "").status() == 201
     expect val.post("/gifts", gift_body("Ada")).status() == 401
+  })
+}
+
+test "ADMIN_TOKEN outlasts a new token for its account, and ends when the setting changes" {
+  with_server(() => {
+    first = scene.new_token("first", account_id: 1)
+    second = scene.new_token("second", account_id: 1)
+    expect [curator(), first, second].map(client => client.get("/gifts").status())
+      == [200, 401, 200]
+
+    Keys.put("ADMIN_TOKEN", "another token for the admin".bytes)
+    start([])
+    admin = scene.with_token("new admin", "another token for the admin")
+    expect [curator(), admin, second].map(client => client.get("/gifts").status())
+      == [401, 200, 200]
   })
 }
 

@@ -17,7 +17,7 @@ pub fn fake_keys() -> FakeKeys {
 
 pub fn with_server(scene: fn()) { test_db.run(program.main, database.Migrations.steps, scene) }
 
-fn with_token(name: Str, token: Str) -> TestClient {
+pub fn with_token(name: Str, token: Str) -> TestClient {
   as_user(name).with_header("authorization", "Bearer {token}")
 }
 
@@ -25,8 +25,11 @@ pub fn curator() -> TestClient { with_token("admin", admin_token) }
 
 pub fn add_account(name: Str, role: Str) -> TestClient {
   body = json.object().put("name", name).put("role", role).finish()
-  id = curator().post("/accounts", body).int_at("id")
-  with_token(name, curator().post("/accounts/{id}/token", "").text_at("token"))
+  new_token(name, curator().post("/accounts", body).int_at("id"))
+}
+
+pub fn new_token(name: Str, account_id: Int) -> TestClient {
+  with_token(name, curator().post("/accounts/{account_id}/token", "").text_at("token"))
 }
 
 pub fn gift_body(donor: Str, received_on: Str = "2027-02-01") -> Text {
