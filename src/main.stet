@@ -8,7 +8,9 @@
 // - A condition is broken, or things that stay together are parted. rules.stet is proved to refuse
 //   that, and the database checks each loan, exhibit and disposal again.
 // - A part is promised twice. rules.stet refuses that, and so does a unique index.
-// - A volunteer does a curator's job. access.stet only lets a Curator write those tables.
+// - A volunteer does a curator's job. access.stet only lets a Curator write those tables, and
+//   `add_routes` is proved to keep every write but intake for curators.
+// - A stranger sees the register. `add_routes` is proved to add no such route.
 
 import cores
 import keys
@@ -30,6 +32,21 @@ import ./intake
 import ./replies
 
 fn add_routes(edit router: http.Router<Text>) {
+  // Every route needs an account, apart from the health check.
+  claim before http.Router.adds(_, route, _) {
+    route.entry is :credential | :staff or route.text == "GET /healthz"
+  }
+
+  // Only a curator may use a route that writes, apart from the four that record what's given.
+  claim before http.Router.adds(_, route, _) {
+    route.entry is :staff
+      or not route.writes
+      or route.text == "POST /gifts"
+      or route.text == "POST /gifts/:gift/objects"
+      or route.text == "POST /objects/:object/parts"
+      or route.text == "POST /gifts/:gift/conditions"
+  }
+
   accounts.add_routes(edit router)
   intake.add_routes(edit router)
   catalog.add_routes(edit router)

@@ -2,6 +2,8 @@
 import server/access_test { Customer }
 import server/request_search
 import server/scenarios { anonymous, start }
+import server/test_db
+import server/two_worlds
 import ./scene { add_account, add_gift, add_object, curator, gift_body, with_server }
 
 with scenarios, Keys, KeyChecks = scene.fake_keys()
@@ -90,6 +92,44 @@ fn set_up_curator(name: Str) -> Customer {
   _ = curator().post("/disposals/{scene.propose([box, gift]).int_at("id")}/withdraw", "")
   scene.dispose_of(["{box}.4"])
   Customer { people: [curator()] }
+}
+
+fn set_up_roles(name: Str) -> Customer {
+  curators = set_up_curator(name).people
+  val = add_account("val {name}", "volunteer")
+  intake = "/gifts /gifts/:gift/objects /gifts/:gift/conditions /objects/:object/parts"
+  Customer {
+    people: curators + [val],
+    refused: [(val, "POST PUT PATCH DELETE /* except {intake}")],
+    never_changes: [
+      ([val], "select id, name, role, token_hash::text from account"),
+      ([val], "select * from hold"),
+      ([val], "select * from held_part"),
+      ([val], "select * from loan"),
+      ([val], "select * from exhibit"),
+      ([val], "select * from disposal"),
+      ([val], "select * from label where not is_current"),
+    ],
+  }
+}
+
+// This finds the routes itself, so it covers those that are added later.
+test "by no route does a volunteer do a curator's job, or a forged token sign in" {
+  set_time_limit(5m)
+  access_test.run(with_server, set_up_roles, [:shared("/*")], read_rows: test_db.rows)
+}
+
+test "a stranger can't tell that a gift was given, or by whom" {
+  set_time_limit(5m)
+  two_worlds.run(with_server, worlds => {
+    outsiders = [anonymous(), scene.with_token("guesser", "a token that was never issued")]
+    _ = worlds.secretly(curator(), outsiders, () => curator().post("/gifts", gift_body("Ada")))
+    for outsider in outsiders {
+      _ = outsider.post("/sets", scene.regrouping_body(["2027.1"]))
+    }
+
+    worlds.also_get(["/numbers/2027.1", "/gifts?donor=Ada"])
+  })
 }
 
 test "no request makes the server panic or break one of the database's rules" (
