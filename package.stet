@@ -8,7 +8,7 @@ limits src/main.stet
   // One file says which rows a statement can reach. Plain SQL can reach any (stet doc POSTGRES).
   only src/access may use server/tables
   only src/numbers may use src/access.numbers_to_issue
-  only src/labels may use src/access.labels_to_attach
+  only src/labels may use src/access.labels_to_attach, src/access.labels_to_retire
   only src/holds may use src/access.holds_to_manage, src/access.held_parts_to_manage
 
   // Regrouping can't reach a part's donor or its conditions.

@@ -87,8 +87,9 @@ Labels is tables.Shared { name = "label" }
 
 pub fn labels() -> sql.Rows<Labels> { Labels.rows().read_only() }
 
-// package.stet lets only labels.stet call this.
+// package.stet lets only labels.stet call these.
 pub fn labels_to_attach() -> sql.Writable<Labels, sql.Everyone> { Labels.rows() }
+pub fn labels_to_retire(_: Curator) -> sql.Writable<Labels, sql.Everyone> { Labels.rows() }
 
 pub type Conditions {}
 Conditions is tables.Shared { name = "condition" }

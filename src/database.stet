@@ -209,5 +209,18 @@ pub Migrations is db.Schema {
       "label",
       "not exists (select 1 from held_part where part_id = new.part_id and is_active)",
     ),
+    db.step("add_label_retired_on", "alter table label add column retired_on date"),
+    // Every split and set retires its parts' labels. An older build doesn't record the day.
+    db_rules.on_update(
+      "regrouping_keeps_conditions",
+      "label",
+      """
+        not exists (
+          select 1 from coverage join condition on condition.id = coverage.condition_id
+          where coverage.part_id = new.part_id and condition.kind = 'no_regrouping'
+            and (condition.until is null
+              or condition.until >= coalesce(new.retired_on, (now() at time zone 'UTC')::date)))
+        """,
+    ),
   ]
 }

@@ -8,16 +8,20 @@ import ./scene { add_condition, add_gift, add_object, dispose_of, lend, propose,
 
 with scenarios, Keys, keys.KeyChecks = scene.fake_keys()
 
-// Runs `writes` in a transaction of their own, and expects the rule or index named `by` to refuse
-// it.
-fn expect_refusal(by: Str, writes: [Statement]) {
+// Runs `writes` in a transaction of their own.
+fn commit(writes: [Statement]) {
   with db.Pool = db.new_pool(), Db = test_db.of_scene() {
     db.transaction(tx => {
       for write in writes { tx.execute(write) }
-    }) catch problem {
-      expect "{problem.detail()}".contains(by)
-      return
-    }
+    })
+  }
+}
+
+// Expects the rule or index named `by` to refuse `writes`.
+fn expect_refusal(by: Str, writes: [Statement]) {
+  commit(writes) catch problem {
+    expect "{problem.detail()}".contains(by)
+    return
   }
 
   panic("{by} let a bad write through")
@@ -92,6 +96,36 @@ test "a hold can't break a donor's condition" {
 
     _ = add_condition(gift, kind, [pair], until: "2027-03-01")
     expect_refusal("new_hold_keeps_conditions", hold_part(state, part_id: 1))
+  })
+}
+
+// Gives part 1 another number in 2027.1.1.
+fn renumber(day: Str?) -> List<Statement> {
+  [
+    "insert into catalog_number values ('2027.1.1.3', '2027.1.1', 3, 'part')",
+    "update label set is_current = false, retired_on = {day}::date where part_id = 1",
+    "insert into label (number, object, part_id) values ('2027.1.1.3', '2027.1.1', 1)",
+  ]
+}
+
+test "a part can't be regrouped against its donor's condition" {
+  with_server(() => {
+    gift = add_gift("Ada")
+    pair = add_object(gift, "Pair", ["cup", "saucer"])
+    _ = add_condition(gift, "no_regrouping", ["{pair}.1"], until: each(none, some("2027-03-01")))
+    expect_refusal("regrouping_keeps_conditions", renumber(each(none, some("2027-03-01"))))
+  })
+}
+
+test "a regrouping isn't stopped by a condition that has ended, or is about something else" {
+  with_server(() => {
+    gift = add_gift("Ada")
+    pair = add_object(gift, "Pair", ["cup", "saucer"])
+    _ = add_condition(gift, "no_regrouping", [pair], until: "2027-02-28")
+    _ = add_condition(gift, "no_regrouping", ["{pair}.2"])
+    _ = add_condition(gift, "keep_together", [pair])
+    commit(renumber(each(none, some("2027-03-01"))))
+    expect scene.part_at("{pair}.1").number == "{pair}.3"
   })
 }
 

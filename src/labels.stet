@@ -2,25 +2,36 @@
 // an object. It has one current label, and keeps every label that it had before.
 import sql { Row }
 import server/db { Tx }
-import ./access
+import ./access { Curator }
 import ./numbers { Number }
+import ./rules { Cleared }
 
 data NewLabel is Row { number: Number, object: Number, part_id: Int }
 
-// Gives these parts new numbers under `object`, in order, and returns those. Any numbers that they
-// had become former ones.
+// Gives these parts new numbers under `object`, in order, and returns those. The database refuses
+// that for a part that has a current number, so only `move` regroups.
 pub fn attach(edit tx: Tx, object: Number, part_ids: [Int]) -> List<Number> {
-  labels = access.labels_to_attach()
-  tx.execute(
-    "update {labels} set is_current = false where part_id = any({part_ids}) and is_current"
+  issued = numbers.issue(edit tx, :part, object, part_ids.size)
+  _ = tx.insert_all(
+    access.labels_to_attach(),
+    List.filled_by(part_ids.size, index => {
+      NewLabel { number: issued[index], object, part_id: part_ids[index] }
+    }),
   )
 
-  issued = numbers.issue(edit tx, :part, object, part_ids.size)
-  _ = tx.insert_all(labels, List.filled_by(part_ids.size, index => {
-    NewLabel { number: issued[index], object, part_id: part_ids[index] }
-  }))
-
   issued
+}
+
+// Moves the cleared parts into `object`. The numbers that they had become former ones.
+pub fn move(curator: Curator, edit tx: Tx, cleared: Cleared, object: Number) {
+  proved require cleared.action is :regroup
+
+  part_ids = cleared.parts.map(part => part.id)
+  tx.execute("""
+    update {access.labels_to_retire(curator)} set is_current = false, retired_on = {cleared.day}
+    where part_id = any({part_ids}) and is_current
+    """)
+  _ = attach(edit tx, object, part_ids)
 }
 
 // One part that `number` leads to. It isn't current if the part has been renumbered out of it.

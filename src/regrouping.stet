@@ -48,7 +48,7 @@ fn form_set(curator: Curator, edit tx: Tx, new: NewObject) -> Saved<Number> {
 
 // A number under a gift always stands for that donor's things. So a mix is numbered apart.
 fn regroup(curator: Curator, edit tx: Tx, cleared: Cleared, new: NewObject) -> Number {
-  require cleared.action is :regroup
+  proved require cleared.action is :regroup
 
   part_ids = cleared.parts.map(part => part.id)
   gifts = tx.all<Number>("select distinct gift from {access.parts()} where id = any({part_ids})")
@@ -59,6 +59,6 @@ fn regroup(curator: Curator, edit tx: Tx, cleared: Cleared, new: NewObject) -> N
     values ({object}, {new.title}, {new.description})
     """)
 
-  _ = labels.attach(edit tx, object, part_ids)
+  labels.move(curator, edit tx, cleared, object)
   object
 }

@@ -1,6 +1,6 @@
 import keys
 import tasks
-import server/scenarios
+import server/scenarios { day, move_clock }
 import ./scene {
   add_condition, add_gift, add_object, condition_ids, curator, dispose_of, exhibit, issued, lend,
   look_up, make_set, obstacles, part_at, propose, split_off, with_server,
@@ -82,6 +82,17 @@ test "regrouping is checked against conditions, loans, exhibits and disposals" {
     }
 
     expect issued(split_off(box, ["{box}.6"])) == "2027.1.3"
+  })
+}
+
+test "a ban on regrouping holds through its last day" {
+  with_server(() => {
+    gift = add_gift("Ada")
+    pot = add_object(gift, "Pot", ["pot", "lid"])
+    _ = add_condition(gift, "no_regrouping", [gift], until: "2027-03-01")
+    expect obstacles(split_off(pot, ["{pot}.2"])) == ["no_regrouping {pot}.2"]
+    move_clock(day)
+    expect issued(split_off(pot, ["{pot}.2"])) == "2027.1.2"
   })
 }
 
