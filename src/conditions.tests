@@ -1,4 +1,5 @@
 import keys
+import tasks
 import server/scenarios
 import ./scene {
   add_condition, add_gift, add_object, condition_ids, curator, issued, look_up, with_server,
@@ -60,5 +61,21 @@ test "a part that's found later takes on the conditions of its whole object" {
     expect issued(curator().post("/objects/{teapot}/parts", `{"name":"lid"}`)) == "2027.1.1.3"
     expect condition_ids("2027.1.1.3") == [on_object, on_gift]
     expect curator().post("/objects/{gift}/parts", `{"name":"lid"}`).status() == 404
+  })
+}
+
+test "a condition covers an object and a part that are recorded at the same time" {
+  set_time_limit(5m)
+  with_server(() => {
+    gift = add_gift("Ada")
+    teapot = add_object(gift, "Teapot")
+    statuses = simulate(only: [], () => tasks.map_index(3, index => match index {
+      0 => scene.post_condition(gift, "no_loan", [gift]).status()
+      1 => curator().post("/gifts/{gift}/objects", `{"title":"Doll"}`).status()
+      else => curator().post("/objects/{teapot}/parts", `{"name":"lid"}`).status()
+    }))
+
+    expect statuses == [201, 201, 201]
+    for part in ["2027.1.1.1", "2027.1.1.2", "2027.1.2.1"] { expect condition_ids(part).size == 1 }
   })
 }

@@ -222,5 +222,30 @@ pub Migrations is db.Schema {
               or condition.until >= coalesce(new.retired_on, (now() at time zone 'UTC')::date)))
         """,
     ),
+    // The rules above trust `coverage`, so the next ones check that it leaves nothing out. Its rows
+    // are never changed or deleted, so it's enough to look when a part or a condition is added.
+    // `always` would look again for each row of coverage, which triples a large object's time.
+    db_rules.on_insert(
+      "part_takes_its_gifts_conditions",
+      "part",
+      """
+        not exists (
+          select 1 from condition
+          where condition.gift = new.gift and condition.is_on_whole_gift and not exists (
+            select 1 from coverage
+            where coverage.part_id = new.id and coverage.condition_id = condition.id))
+        """,
+    ),
+    db_rules.on_insert(
+      "condition_covers_its_whole_gift",
+      "condition",
+      """
+        not new.is_on_whole_gift or not exists (
+          select 1 from part
+          where part.gift = new.gift and not exists (
+            select 1 from coverage
+            where coverage.part_id = part.id and coverage.condition_id = new.id))
+        """,
+    ),
   ]
 }

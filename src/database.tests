@@ -82,6 +82,40 @@ test "a former number can't be removed" {
   })
 }
 
+// Adds part 99 to 2027.1.1 at this position, with only these conditions.
+fn add_part(position: Int, condition_ids: List<Int>) -> List<Statement> {
+  number = "2027.1.1.{position}"
+  [
+    "insert into catalog_number values ({number}, '2027.1.1', {position}, 'part')",
+    "insert into part (id, gift, name) values (99, '2027.1', 'lid')",
+    "insert into label (number, object, part_id) values ({number}, '2027.1.1', 99)",
+    "insert into coverage select '2027.1', unnest({condition_ids}::bigint[]), 99",
+  ]
+}
+
+// Adds a condition to 2027.1 that's only put on these parts.
+fn add_gifts_condition(part_ids: List<Int>) -> List<Statement> {
+  [
+    """
+      insert into condition (id, gift, kind, wording, is_on_whole_gift)
+      values (99, '2027.1', 'no_loan', 'Not to leave town', true)
+      """,
+    "insert into coverage select '2027.1', 99, unnest({part_ids}::bigint[])",
+  ]
+}
+
+test "no part misses a condition on its whole gift, whichever is recorded first" {
+  with_server(() => {
+    gift = add_gift("Ada")
+    _ = add_object(gift, "Cup")
+    id = add_condition(gift, "keep_together", [gift])
+    expect_refusal("part_takes_its_gifts_conditions", add_part(2, []))
+    commit(add_part(2, [id]))
+    expect_refusal("condition_covers_its_whole_gift", add_gifts_condition([1]))
+    commit(add_gifts_condition([1, 99]))
+  })
+}
+
 test "a hold can't break a donor's condition" {
   with_server(() => {
     gift = add_gift("Ada")

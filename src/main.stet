@@ -5,6 +5,7 @@
 // - A number is given out twice. Each comes from numbers.stet, and the database never frees one.
 // - A former number leads nowhere. A label can be retired, but not changed or deleted.
 // - A part loses its donor or a condition. Those rows can't be changed or deleted.
+// - A part misses a condition. The database checks each new part and each new condition for that.
 // - A condition is broken, or things that stay together are parted. rules.stet is proved to refuse
 //   that, and the database checks each loan, exhibit, regrouping and disposal again.
 // - A part is promised twice. rules.stet refuses that, and so does a unique index.
