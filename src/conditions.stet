@@ -52,7 +52,7 @@ fn record_condition(
   }
 
   terms = Terms { kind: new.kind, wording: new.wording, until: new.until }
-  id = insert(volunteer, edit tx, gift, terms, is_on_whole_gift: new.covers.has(gift))
+  id = insert(volunteer, edit tx, gift, terms, new.covers)
   cover(volunteer, edit tx, gift, [id], part_ids.keys())
   saved(id)
 }
@@ -63,22 +63,15 @@ fn new_condition(_: Volunteer, edit tx: Tx, id: Int) -> Created<Condition>? {
 
 // For a gift that has no parts yet.
 pub fn record_with_gift(volunteer: Volunteer, edit tx: Tx, gift: Number, all_terms: [Terms]) {
-  for terms in all_terms {
-    _ = insert(volunteer, edit tx, gift, terms, is_on_whole_gift: true)
-  }
+  for terms in all_terms { _ = insert(volunteer, edit tx, gift, terms, covers: [gift]) }
 }
 
-fn insert(
-  volunteer: Volunteer,
-  edit tx: Tx,
-  gift: Number,
-  terms: Terms,
-  is_on_whole_gift: Bool,
-) -> Int {
+fn insert(volunteer: Volunteer, edit tx: Tx, gift: Number, terms: Terms, covers: [Number]) -> Int {
   row.required(tx.execute_one<Int>("""
     insert into {access.conditions_to_record(volunteer)}
-      (gift, kind, wording, until, is_on_whole_gift)
-    values ({gift}, {terms.kind}, {terms.wording}, {terms.until}, {is_on_whole_gift}) returning id
+      (gift, kind, wording, until, covers, is_on_whole_gift)
+    values ({gift}, {terms.kind}, {terms.wording}, {terms.until}, {covers}::text[], {covers.has(gift)})
+    returning id
     """))
 }
 

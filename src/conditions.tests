@@ -1,6 +1,7 @@
 import keys
 import tasks
 import server/scenarios
+import server/test_db
 import ./scene {
   add_condition, add_gift, add_object, condition_ids, curator, issued, look_up, with_server,
 }
@@ -36,6 +37,10 @@ test "a condition covers only the objects and parts that it names" {
     expect condition_ids("{teapot}.1") == [] and condition_ids("{teapot}.2") == [id]
     expect condition_ids("{doll}.1") == [id]
     expect condition_ids("{add_object(gift, "Trunk")}.1") == []
+
+    // The database checks the coverage against these.
+    expect test_db.rows("select array_to_string(covers, ' ') from condition")
+      == [["{teapot}.2 {doll} {doll}.1"]]
   })
 }
 

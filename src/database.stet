@@ -247,5 +247,56 @@ pub Migrations is db.Schema {
             where coverage.part_id = part.id and coverage.condition_id = new.id))
         """,
     ),
+    // The numbers that a condition was recorded for. It's null if an older build recorded it.
+    db.step(
+      "add_condition_covers",
+      """
+        alter table condition add column covers text[]
+          constraint gifts_number_covers_all_of_it check (is_on_whole_gift = (gift = any(covers)))
+        """,
+    ),
+    db_rules.on_insert(
+      "condition_covers_what_it_names",
+      "condition",
+      """
+        not exists (
+          select 1 from label
+          where (label.number = any(new.covers) or label.object = any(new.covers)) and not exists (
+            select 1 from coverage
+            where coverage.part_id = label.part_id and coverage.condition_id = new.id))
+        """,
+    ),
+    // This has nothing to add for a gift whose conditions are all on the whole of it. Otherwise it
+    // starts from the conditions that the part's first sibling has and it lacks, which saves
+    // comparing every pair of a large object's parts. Each of those has to miss some sibling too.
+    db_rules.on_insert(
+      "part_takes_its_objects_conditions",
+      "part",
+      """
+        not exists (select 1 from condition where gift = new.gift and not is_on_whole_gift)
+        or not exists (
+          select 1 from (
+            select condition_id from coverage where part_id = (
+              select sibling.part_id from label sibling
+              where sibling.object = (select object from label where part_id = new.id and is_current)
+                and sibling.is_current and sibling.part_id < new.id and not exists (
+                  select 1 from held_part join hold on hold.id = held_part.hold_id
+                  where held_part.part_id = sibling.part_id and hold.state = 'disposed')
+              order by sibling.id limit 1)
+            except
+            select condition_id from coverage where part_id = new.id
+          ) missed
+          where not exists (
+            select 1 from label sibling
+            where sibling.object = (select object from label where part_id = new.id and is_current)
+              and sibling.is_current and sibling.part_id < new.id and not exists (
+                select 1 from held_part join hold on hold.id = held_part.hold_id
+                where held_part.part_id = sibling.part_id and hold.state = 'disposed')
+              and not exists (
+                select 1 from coverage
+                where coverage.part_id = sibling.part_id
+                  and coverage.condition_id = missed.condition_id)))
+        """,
+    ),
   ]
 }

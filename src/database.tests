@@ -93,12 +93,12 @@ fn add_part(position: Int, condition_ids: List<Int>) -> List<Statement> {
   ]
 }
 
-// Adds a condition to 2027.1 that's only put on these parts.
-fn add_gifts_condition(part_ids: List<Int>) -> List<Statement> {
+// Adds a condition to 2027.1 that names `covers`, but is only put on these parts.
+fn insert_condition(covers: Str, is_on_whole_gift: Bool, part_ids: List<Int>) -> List<Statement> {
   [
     """
-      insert into condition (id, gift, kind, wording, is_on_whole_gift)
-      values (99, '2027.1', 'no_loan', 'Not to leave town', true)
+      insert into condition (id, gift, kind, wording, covers, is_on_whole_gift)
+      values (99, '2027.1', 'no_loan', 'Not to leave town', array[{covers}], {is_on_whole_gift})
       """,
     "insert into coverage select '2027.1', 99, unnest({part_ids}::bigint[])",
   ]
@@ -111,8 +111,35 @@ test "no part misses a condition on its whole gift, whichever is recorded first"
     id = add_condition(gift, "keep_together", [gift])
     expect_refusal("part_takes_its_gifts_conditions", add_part(2, []))
     commit(add_part(2, [id]))
-    expect_refusal("condition_covers_its_whole_gift", add_gifts_condition([1]))
-    commit(add_gifts_condition([1, 99]))
+    expect_refusal("condition_covers_its_whole_gift", insert_condition(gift, true, [1]))
+    commit(insert_condition(gift, true, [1, 99]))
+  })
+}
+
+test "a condition covers all that it names, including a part that has been moved out" {
+  with_server(() => {
+    gift = add_gift("Ada")
+    pair = add_object(gift, "Pair", ["cup", "saucer"])
+    expect scene.split_off(pair, ["{pair}.2"]).status() == 201
+    expect_refusal("gifts_number_covers_all_of_it", insert_condition(gift, false, [1, 2]))
+    for number in [pair, "{pair}.2", "2027.1.2", "2027.1.2.1"] {
+      expect_refusal("condition_covers_what_it_names", insert_condition(number, false, [1]))
+    }
+
+    commit(insert_condition("{pair}.1", false, [1]))
+  })
+}
+
+test "a new part can't miss a condition that's on all that its object still has" {
+  with_server(() => {
+    gift = add_gift("Ada")
+    box = add_object(gift, "Box", ["gone", "moved", "cup", "saucer"])
+    dispose_of(["{box}.1"])
+    expect scene.split_off(box, ["{box}.2"]).status() == 201
+    on_both = add_condition(gift, "no_loan", ["{box}.3", "{box}.4"])
+    _ = add_condition(gift, "no_exhibit", ["{box}.3"])
+    expect_refusal("part_takes_its_objects_conditions", add_part(5, []))
+    commit(add_part(5, [on_both]))
   })
 }
 

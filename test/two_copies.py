@@ -91,6 +91,8 @@ def large_gift():
     number = expect(201, "/gifts", gift(conditions=terms))["number"]
     for _ in range(10):
         album = expect(201, f"/gifts/{number}/objects", {"title": "Album", "parts": ["stamp"] * 1000})
+        on_album = {"kind": "other", "wording": "Flat", "covers": [album["number"]]}
+        expect(201, f"/gifts/{number}/conditions", on_album)
     expect(201, f"/gifts/{number}/conditions", {"kind": "other", "wording": "Dry", "covers": [number]})
     assert len(expect(409, "/loans", loan([album["number"]]))["details"][0]["parts"]) == 9000
 
