@@ -44,6 +44,10 @@
   more objects. To add to a set, form a new one.
 - A loan or an exhibit begins when it's recorded, and ends for all of its parts at once. An overdue
   loan is still a loan. Nothing can be booked ahead.
+- A 409's `code` is the first of these that applies: `closed`, `other_gift`, `mixed_set`,
+  `empty_number`, `other_object`, `one_object`, `blocked`, `whole_object`. The `details` of
+  `empty_number` are those numbers. Those of `blocked` have the statuses first, and then the
+  conditions in the order that they were recorded.
 - A disposal is checked again when it's completed.
 - A loan, an exhibit or a disposal lists the numbers that its parts had at the time.
 - The list of objects leaves out those that regrouping has emptied, and keeps those disposed of.

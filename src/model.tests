@@ -1,6 +1,6 @@
 // Runs generated steps on the server and on a plain model, which is written from SPEC.md and
 // NOTES.md and calls none of the program's code.
-import json
+import json { Json }
 import keys
 import server/scenarios { Reply }
 import ./scene { add_gift, curator, issued, look_up, part_at, with_server }
@@ -63,35 +63,72 @@ fn Model.matching(self, fits: fn(Thing) -> Bool) -> List<Int> {
   List.filled_by(@things.size, index => index).filter(index => fits(@things[index]))
 }
 
-// The things that a request acts on, or none if one of its numbers names nothing.
-fn Model.named(self, numbers: [Text]) -> List<Int>? {
-  var all = List<Int>()
-  for number in numbers {
-    found = @matching(thing => {
-      thing.numbers.has(number)
-        or (thing.is_here() and (thing.gift == number or above(thing.number()) == number))
-    })
+fn Model.under(self, number: Str) -> List<Int> {
+  found = @matching(thing => {
+    thing.numbers.has(number)
+      or (thing.is_here() and (thing.gift == number or above(thing.number()) == number))
+  })
 
-    if found.is_empty() { return none }
-    in_order = found.sorted_by(index => if @things[index].gift == number { 0 } else { @age(index) })
-    for index in in_order { _ = all.push_unique(index) }
+  found.sorted_by(index => if @things[index].gift == number { 0 } else { @age(index) })
+}
+
+// The things that a request acts on. If one of its numbers names nothing, this expects `reply` to
+// say so, and returns none.
+fn Model.named(self, reply: Reply, numbers: [Text]) -> List<Int>? {
+  empty = Set.of(numbers.filter(number => @under(number).is_empty())).keys()
+  if empty.is_empty() {
+    return Set.of(numbers.flat_map(number => @under(number))).keys()
   }
 
-  all
+  expect_conflict(reply, "empty_number")
+  expect reply.json_at("details") == json.encode(empty)
+  none
 }
 
 fn Model.age(self, index: Int) -> Int { @issued.find(@things[index].number()) else panic("issued") }
 
-fn Model.allows(self, chosen: [Int], status: Str, ban: Wish) -> Bool {
-  chosen.all(index => @things[index].status == status) and @promises.all(promise => {
-    covered = @matching(thing => thing.is_here() and thing.conditions.has(promise.id))
-    taken = covered.count(index => chosen.has(index))
-    parts_them = promise.wish is :keep_together and ban is :no_loan | :no_disposal
-    taken == 0 or not (promise.wish == ban or (parts_them and taken < covered.size))
-  })
+data Reason is Json { reason: Text, condition_id: Int? = none, parts: List<Text> }
+
+fn Model.numbers_of(self, indexes: [Int]) -> List<Text> {
+  indexes.map(index => @things[index].number())
 }
 
-fn expect_conflict(reply: Reply) { expect reply.status() == 409 }
+// Every reason against an action that needs this status, and that `ban` forbids.
+fn Model.reasons(self, chosen: [Int], status: Str, ban: Wish) -> List<Reason> {
+  var found = List<Reason>()
+  for actual, indexes in chosen.group_by(index => copy @things[index].status) {
+    if actual != status {
+      found.push(Reason { reason: actual, parts: @numbers_of(indexes) })
+    }
+  }
+
+  for promise in @promises {
+    covered = @matching(thing => thing.is_here() and thing.conditions.has(promise.id))
+    taken = covered.filter(index => chosen.has(index))
+    left = covered.filter(index => not chosen.has(index))
+    parts_them = promise.wish is :keep_together and ban is :no_loan | :no_disposal and left.size > 0
+    if taken.size > 0 and (promise.wish == ban or parts_them) {
+      parts = @numbers_of(if parts_them { left } else { taken })
+      found.push(Reason { reason: promise.wish.name, condition_id: promise.id, parts })
+    }
+  }
+
+  found
+}
+
+// Returns whether there's a reason against the action. If so, it expects `reply` to give them all.
+fn Model.is_blocked(self, reply: Reply, chosen: [Int], status: Str, ban: Wish) -> Bool {
+  reasons = @reasons(chosen, status, ban)
+  if reasons.is_empty() { return false }
+
+  expect_conflict(reply, "blocked")
+  expect reply.json_at("details") == json.encode(reasons)
+  true
+}
+
+fn expect_conflict(reply: Reply, code: Str) {
+  expect reply.status() == 409 and reply.text_at("code") == code
+}
 
 fn Model.add_thing(edit self, object: Str, siblings: [Int]) -> Text {
   (gift, number) = (above(object), @issue(object))
@@ -114,8 +151,8 @@ fn Model.record_object(edit self, gift: Str) {
 fn Model.record_part(edit self, pick: Pick) {
   object = above(@things[pick % @things.size].number())
   reply = curator().post("/objects/{object}/parts", `{"name":"lid"}`)
-  if above(object) == "SET" { return expect_conflict(reply) }
-  siblings = @named([object]) else return expect_conflict(reply)
+  if above(object) == "SET" { return expect_conflict(reply, "mixed_set") }
+  siblings = @named(reply, [object]) else return
   number = @add_thing(object, siblings)
   expect issued(reply) == number
 }
@@ -124,7 +161,9 @@ fn Model.promise(edit self, wish: Wish, numbers: List<Text>) {
   covered = @matching(thing => numbers.any(number => thing.answers_to(number)))
   gift = copy @things[covered[0]].gift
   reply = scene.post_condition(gift, wish.name, numbers)
-  if covered.any(index => @things[index].gift != gift) { return expect_conflict(reply) }
+  if covered.any(index => @things[index].gift != gift) {
+    return expect_conflict(reply, "other_gift")
+  }
 
   id = reply.int_at("id")
   @promises.push(Promise { id, wish, whole_gift: if numbers.has(gift) { gift } else { none } })
@@ -132,8 +171,8 @@ fn Model.promise(edit self, wish: Wish, numbers: List<Text>) {
 }
 
 fn Model.hold(edit self, reply: Reply, numbers: [Text], ban: Wish) {
-  chosen = @named(numbers) else return expect_conflict(reply)
-  if not @allows(chosen, "in_store", ban) { return expect_conflict(reply) }
+  chosen = @named(reply, numbers) else return
+  if @is_blocked(reply, chosen, "in_store", ban) { return }
 
   (status, path, release_by) = match ban {
     :no_loan => ("on_loan", "loans", "return")
@@ -142,7 +181,7 @@ fn Model.hold(edit self, reply: Reply, numbers: [Text], ban: Wish) {
   }
 
   id = reply.int_at("id")
-  expect reply.json_at("parts") == json.encode(chosen.map(index => @things[index].number()))
+  expect reply.json_at("parts") == json.encode(@numbers_of(chosen))
   @holds.push(Hold { id, path: "/{path}/{id}", release_by })
   for index in chosen {
     @things[index] = Thing { ..@things[index], status, hold: id }
@@ -153,10 +192,10 @@ fn Model.end_hold(edit self, pick: Pick, completes: Bool) {
   holds = @holds.filter(hold => not completes or hold.release_by == "withdraw")
   if holds.is_empty() { return }
   hold = holds[pick % holds.size]
-  held = @matching(thing => thing.hold == hold.id)
+  held = @matching(thing => thing.hold == hold.id).sorted_by(index => @age(index))
   reply = curator().post("{hold.path}/{if completes { "complete" } else { hold.release_by }}", "")
-  is_blocked = completes and not @allows(held, "proposed_for_disposal", :no_disposal)
-  if held.is_empty() or is_blocked { return expect_conflict(reply) }
+  if held.is_empty() { return expect_conflict(reply, "closed") }
+  if completes and @is_blocked(reply, held, "proposed_for_disposal", :no_disposal) { return }
 
   expect reply.status() == 200
   status = if completes { "disposed" } else { "in_store" }
@@ -164,13 +203,18 @@ fn Model.end_hold(edit self, pick: Pick, completes: Bool) {
 }
 
 fn Model.regroup(edit self, numbers: List<Text>, is_split: Bool) {
-  chosen = @named(numbers) else return expect_conflict(scene.make_set(numbers))
-  sources = Set.of(chosen.map(index => above(@things[index].number())))
-  source = sources.key_at(0)
+  // A split is asked of the object that has the first thing.
+  first = @under(numbers[0]).first() else 0
+  source = above(@things[first].number())
   reply = if is_split { scene.split_off(source, numbers) } else { scene.make_set(numbers) }
-  leaves_some = (@named([source]) else []).any(index => not chosen.has(index))
-  fits = if is_split { sources.size == 1 and leaves_some } else { sources.size > 1 }
-  if not fits or not @allows(chosen, "in_store", :no_regrouping) { return expect_conflict(reply) }
+  chosen = @named(reply, numbers) else return
+  is_one_object = chosen.all(index => above(@things[index].number()) == source)
+  if is_split and not is_one_object { return expect_conflict(reply, "other_object") }
+  if not is_split and is_one_object { return expect_conflict(reply, "one_object") }
+  if @is_blocked(reply, chosen, "in_store", :no_regrouping) { return }
+  if is_split and @under(source).all(index => chosen.has(index)) {
+    return expect_conflict(reply, "whole_object")
+  }
 
   gifts = Set.of(chosen.map(index => copy @things[index].gift))
   object = @issue(if gifts.size == 1 { gifts.key_at(0) } else { "SET" })
@@ -200,7 +244,7 @@ fn Model.expect_same_register(self) {
   for number in @issued {
     found = @matching(thing => thing.answers_to(number)).sorted_by(index => @age(index))
     entry = look_up(number)
-    expect entry.json_at("leads_to") == json.encode(found.map(index => @things[index].number()))
+    expect entry.json_at("leads_to") == json.encode(@numbers_of(found))
     for (gift, donor) in donors {
       is_theirs = found.any(index => @things[index].gift == gift)
       expect entry.json_at("gifts").contains("Gift of {donor}") == is_theirs
