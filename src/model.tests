@@ -2,7 +2,8 @@
 // NOTES.md and calls none of the program's code.
 import json { Json }
 import keys
-import server/scenarios { Reply }
+import time { Date }
+import server/scenarios { Reply, move_clock }
 import ./scene { add_gift, curator, issued, look_up, part_at, with_server }
 
 with scenarios, Keys, keys.KeyChecks = scene.fake_keys()
@@ -12,10 +13,16 @@ type Pick = Int where 0 <= it < 40
 data Picks { first: Pick, second: Pick? }
 type Wish = keep_together | no_loan | no_exhibit | no_regrouping | no_disposal | other
 
+// When a condition's last day is. These are close, so that it often ends during a run.
+type Term = for_good | yesterday | today | tomorrow
+
+// Each takes the clock to 00:05 or 23:55 UTC, where a day that's off by an hour would show.
+type Later = tonight | early_tomorrow
+
 type Step =
   | record_object(Bool)
   | record_part(Pick)
-  | condition(Wish, Picks)
+  | condition(Wish, Picks, Term)
   | lend(Picks)
   | exhibit(Picks)
   | propose(Picks)
@@ -23,13 +30,14 @@ type Step =
   | complete(Pick)
   | split(Picks)
   | form_set(Picks)
+  | wait_until(Later)
 
 // Every run is long, since the hard cases take several steps to set up.
 type Steps = [Step; 40]
 
 // `numbers` has the current one last. `hold` is the id of its loan, exhibit or disposal, or 0.
 data Thing { gift: Text, numbers: List<Text>, conditions: List<Int>, status: Text, hold: Int = 0 }
-data Promise { id: Int, wish: Wish, whole_gift: Text? }
+data Promise { id: Int, wish: Wish, whole_gift: Text?, last_day: Int? }
 data Hold { id: Int, path: Text, release_by: Text }
 
 data Model {
@@ -37,6 +45,8 @@ data Model {
   things: List<Thing> = [],
   promises: List<Promise> = [],
   holds: List<Hold> = [],
+  today: Int = 0,  // Days count from 2027-03-01.
+  minute: Int = 9 * 60,
 }
 
 const donors = [("2027.1", "Ada"), ("2027.2", "Ben")]
@@ -47,6 +57,18 @@ fn Thing.is_here(self) -> Bool { @status != "disposed" }
 
 fn Thing.answers_to(self, number: Str) -> Bool {
   @gift == number or @numbers.any(own => own == number or above(own) == number)
+}
+
+fn date_of(day: Int) -> Text {
+  first = Date.of(2027, 3, 1) else panic("March has that day")
+  "{Date.from_day_number(first.day_number() + day)}"
+}
+
+fn Model.wait_until(edit self, later: Later) {
+  (days, minute) = if later is :tonight { (0, 23 * 60 + 55) } else { (1, 5) }
+  move_clock(24h * days + 1m * (minute - @minute))
+  @today += days
+  @minute = minute
 }
 
 fn Model.issue(edit self, parent: Str) -> Text {
@@ -103,6 +125,8 @@ fn Model.reasons(self, chosen: [Int], status: Str, ban: Wish) -> List<Reason> {
   }
 
   for promise in @promises {
+    if promise.last_day is some(last) and last < @today { continue }
+
     covered = @matching(thing => thing.is_here() and thing.conditions.has(promise.id))
     taken = covered.filter(index => chosen.has(index))
     left = covered.filter(index => not chosen.has(index))
@@ -157,16 +181,25 @@ fn Model.record_part(edit self, pick: Pick) {
   expect issued(reply) == number
 }
 
-fn Model.promise(edit self, wish: Wish, numbers: List<Text>) {
+fn Model.promise(edit self, wish: Wish, numbers: List<Text>, term: Term) {
+  last_day: Int? = match term {
+    :for_good => none
+    :yesterday => @today - 1
+    :today => @today
+    :tomorrow => @today + 1
+  }
+
+  until = last_day.map(day => date_of(day))
   covered = @matching(thing => numbers.any(number => thing.answers_to(number)))
   gift = copy @things[covered[0]].gift
-  reply = scene.post_condition(gift, wish.name, numbers)
+  reply = scene.post_condition(gift, wish.name, numbers, until)
   if covered.any(index => @things[index].gift != gift) {
     return expect_conflict(reply, "other_gift")
   }
 
   id = reply.int_at("id")
-  @promises.push(Promise { id, wish, whole_gift: if numbers.has(gift) { gift } else { none } })
+  whole_gift: Text? = if numbers.has(gift) { gift } else { none }
+  @promises.push(Promise { id, wish, whole_gift, last_day })
   for index in covered { @things[index].conditions.push(id) }
 }
 
@@ -182,6 +215,7 @@ fn Model.hold(edit self, reply: Reply, numbers: [Text], ban: Wish) {
 
   id = reply.int_at("id")
   expect reply.json_at("parts") == json.encode(@numbers_of(chosen))
+  expect reply.text_at("opened_on") == date_of(@today)
   @holds.push(Hold { id, path: "/{path}/{id}", release_by })
   for index in chosen {
     @things[index] = Thing { ..@things[index], status, hold: id }
@@ -197,7 +231,7 @@ fn Model.end_hold(edit self, pick: Pick, completes: Bool) {
   if held.is_empty() { return expect_conflict(reply, "closed") }
   if completes and @is_blocked(reply, held, "proposed_for_disposal", :no_disposal) { return }
 
-  expect reply.status() == 200
+  expect reply.status() == 200 and reply.text_at("closed_on") == date_of(@today)
   status = if completes { "disposed" } else { "in_store" }
   for index in held { @things[index] = Thing { ..@things[index], status, hold: 0 } }
 }
@@ -229,7 +263,7 @@ fn Model.apply(edit self, step: Step) {
   match step {
     :record_object(is_first) => @record_object(if is_first { "2027.1" } else { "2027.2" })
     :record_part(pick) => @record_part(pick)
-    :condition(wish, picks) => @promise(wish, @picked(picks))
+    :condition(wish, picks, term) => @promise(wish, @picked(picks), term)
     :lend(picks) => @hold(scene.lend(@picked(picks)), @picked(picks), :no_loan)
     :exhibit(picks) => @hold(scene.exhibit(@picked(picks)), @picked(picks), :no_exhibit)
     :propose(picks) => @hold(scene.propose(@picked(picks)), @picked(picks), :no_disposal)
@@ -237,6 +271,7 @@ fn Model.apply(edit self, step: Step) {
     :complete(pick) => @end_hold(pick, completes: true)
     :split(picks) => @regroup(@picked(picks), is_split: true)
     :form_set(picks) => @regroup(@picked(picks), is_split: false)
+    :wait_until(later) => @wait_until(later)
   }
 }
 
@@ -259,8 +294,7 @@ fn Model.expect_same_register(self) {
   }
 }
 
-test "the server agrees with a plain model" (steps: Steps) {
-  set_time_limit(5m)
+fn run_history(steps: [Step]) {
   with_server(() => {
     var model = Model {}
     for (_, donor) in donors { expect add_gift(donor) == model.issue("2027") }
@@ -268,4 +302,29 @@ test "the server agrees with a plain model" (steps: Steps) {
     for step in steps { model.apply(step) }
     model.expect_same_register()
   })
+}
+
+test "the server agrees with a plain model" (steps: Steps) {
+  set_time_limit(5m)
+  run_history(steps)
+}
+
+// A generated history only sometimes has the right action on the right day.
+test "they agree on each action under each condition, on its last day and the next" {
+  set_time_limit(5m)
+  (pair, left) = (Picks { first: 2, second: none }, Picks { first: 3, second: none })
+  actions: List<Step> = [
+    :lend(left),
+    :exhibit(left),
+    :propose(left),
+    :complete(0),
+    :split(left),
+    :form_set(Picks { first: 3, second: 5 }),
+  ]
+
+  action = actions[each(0..6)]
+  var steps: List<Step> = if action is :complete(_) { [:propose(left)] } else { [] }
+  steps.push(:condition(each(Wish.all), pair, :today))
+  steps.extend([:wait_until(:tonight), action, :wait_until(:early_tomorrow), action])
+  run_history(steps)
 }
