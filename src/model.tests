@@ -35,8 +35,16 @@ type Step =
 // Every run is long, since the hard cases take several steps to set up.
 type Steps = [Step; 40]
 
-// `numbers` has the current one last. `hold` is the id of its loan, exhibit or disposal, or 0.
-data Thing { gift: Text, numbers: List<Text>, conditions: List<Int>, status: Text, hold: Int = 0 }
+// `numbers` has the current one last. `hold` is the id of its loan, exhibit or disposal, if it has
+// one.
+data Thing {
+  gift: Text,
+  numbers: List<Text>,
+  conditions: List<Int>,
+  status: Text,
+  hold: Int? = none,
+}
+
 data Promise { id: Int, wish: Wish, whole_gift: Text?, last_day: Int? }
 data Hold { id: Int, path: Text, release_by: Text }
 
@@ -226,14 +234,18 @@ fn Model.end_hold(edit self, pick: Pick, completes: Bool) {
   holds = @holds.filter(hold => not completes or hold.release_by == "withdraw")
   if holds.is_empty() { return }
   hold = holds[pick % holds.size]
-  held = @matching(thing => thing.hold == hold.id).sorted_by(index => @age(index))
+  held = @matching(thing => thing.is_here() and thing.hold == some(hold.id))
+    .sorted_by(index => @age(index))
   reply = curator().post("{hold.path}/{if completes { "complete" } else { hold.release_by }}", "")
   if held.is_empty() { return expect_conflict(reply, "closed") }
   if completes and @is_blocked(reply, held, "proposed_for_disposal", :no_disposal) { return }
 
   expect reply.status() == 200 and reply.text_at("closed_on") == date_of(@today)
   status = if completes { "disposed" } else { "in_store" }
-  for index in held { @things[index] = Thing { ..@things[index], status, hold: 0 } }
+  for index in held {
+    @things[index].status = status
+    if not completes { @things[index].hold = none }
+  }
 }
 
 fn Model.regroup(edit self, numbers: List<Text>, is_split: Bool) {
@@ -275,6 +287,31 @@ fn Model.apply(edit self, step: Step) {
   }
 }
 
+data ShownObject is Json { number: Text, parts: List<scene.ShownPart> }
+data ShownCondition is Json { id: Int, kind: Text, until: Text? }
+
+// An entry shows the whole of each object that has one of `found`, with all of their conditions.
+fn Model.expect_same_objects(self, entry: Reply, found: [Int]) {
+  objects = json.decode<List<ShownObject>>(entry.json_at("objects"))
+  homes = Set.of(found.map(index => above(@things[index].number())))
+  expect objects.map(object => copy object.number) == @issued.filter(number => homes.has(number))
+
+  var ids = Set<Int>()
+  for object in objects {
+    inside = @matching(thing => above(thing.number()) == object.number)
+    in_order = @numbers_of(inside.sorted_by(index => @age(index)))
+    expect object.parts.map(part => copy part.number) == in_order
+    for index in inside { ids.extend(@things[index].conditions) }
+  }
+
+  conditions = @promises.filter(promise => ids.has(promise.id)).map(promise => {
+    until = promise.last_day.map(day => date_of(day))
+    ShownCondition { id: promise.id, kind: promise.wish.name, until }
+  })
+
+  expect json.decode<List<ShownCondition>>(entry.json_at("conditions")) == conditions
+}
+
 fn Model.expect_same_register(self) {
   for number in @issued {
     found = @matching(thing => thing.answers_to(number)).sorted_by(index => @age(index))
@@ -284,6 +321,13 @@ fn Model.expect_same_register(self) {
       is_theirs = found.any(index => @things[index].gift == gift)
       expect entry.json_at("gifts").contains("Gift of {donor}") == is_theirs
     }
+
+    is_current = @things.any(thing => {
+      thing.gift == number or thing.number() == number or above(thing.number()) == number
+    })
+
+    expect entry.json_at("is_current") == "{is_current}"
+    @expect_same_objects(entry, found)
   }
 
   for thing in @things {
@@ -291,6 +335,7 @@ fn Model.expect_same_register(self) {
     expect shown.former_numbers + [shown.number] == thing.numbers
     expect donors.any(((gift, donor)) => gift == thing.gift and donor == shown.donor)
     expect shown.condition_ids == thing.conditions and shown.status == thing.status
+    expect shown.credit_line == "Gift of {shown.donor}" and shown.hold_id == thing.hold
   }
 }
 

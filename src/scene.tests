@@ -76,6 +76,7 @@ pub data ShownPart is Json {
   former_numbers: List<Text>,
   condition_ids: List<Int>,
   status: Text,
+  hold_id: Int?,
 }
 
 // Returns the part that a part's number leads to.
