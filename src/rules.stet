@@ -59,14 +59,47 @@ pub fn clear(action: Action, parts: [Part], restrictions: [Restriction], today: 
     }
   }
 
-  chosen = Set.of(parts.map(part => part.id))
+  // A refusal gives every reason, and only true ones.
+  claim if fails Refusal { unavailable: listed, .. } {
+    (every part in parts { listed.has(part) or is_free(part, action) })
+      and every part in listed { parts.has(part) and not is_free(part, action) }
+  }
+
+  claim if fails Refusal { breaches: listed, .. } {
+    are_exact(listed, action, parts, restrictions, today)
+  }
+
   unavailable = parts.filter(part => part.status != action.needs)
-  breaches = restrictions.filter_map(rule => rule.breach(action, chosen, today))
+  breaches = find_breaches(action, parts, restrictions, today)
   if not unavailable.is_empty() or not breaches.is_empty() {
     fail Refusal { unavailable, breaches }
   }
 
   Cleared { action, parts: copy parts, day: today }
+}
+
+fn find_breaches(
+  action: Action,
+  parts: [Part],
+  restrictions: [Restriction],
+  today: Date,
+) -> List<Breach> {
+  claim are_exact(result, action, parts, restrictions, today)
+
+  chosen = Set.of(parts.map(part => part.id))
+  var found = List<Breach>()
+  for at, rule in restrictions {
+    invariant are_exact(found, action, parts, restrictions[..at], today)
+
+    outcome = rule.breach(action, chosen, today)
+    prove (outcome is none) == is_kept(rule, action, parts, today)
+    if outcome is some(breach) {
+      prove reports(breach, rule, parts)
+      found.push(breach)
+    }
+  }
+
+  found
 }
 
 fn Restriction.breach(self, action: Action, chosen: Set<Int>, today: Date) -> Breach? {
@@ -92,17 +125,20 @@ spec fn is_allowed(
   restrictions: [Restriction],
   today: Date,
 ) -> Bool {
-  are_free = every part in parts {
-    if action is :complete_disposal {
-      part.status is :proposed_for_disposal
-    } else {
-      part.status is :in_store
-    }
-  }
+  are_free = every part in parts { is_free(part, action) }
+  are_free and every rule in restrictions { is_kept(rule, action, parts, today) }
+}
 
-  are_free and every rule in restrictions {
-    (rule.until is some(last_day) and today > last_day) or is_honored(rule, action, parts)
+spec fn is_free(part: Part, action: Action) -> Bool {
+  if action is :complete_disposal {
+    part.status is :proposed_for_disposal
+  } else {
+    part.status is :in_store
   }
+}
+
+spec fn is_kept(rule: Restriction, action: Action, parts: [Part], today: Date) -> Bool {
+  (rule.until is some(last_day) and today > last_day) or is_honored(rule, action, parts)
 }
 
 spec fn is_honored(rule: Restriction, action: Action, parts: [Part]) -> Bool {
@@ -116,6 +152,27 @@ spec fn is_honored(rule: Restriction, action: Action, parts: [Part]) -> Bool {
     :no_regrouping => takes_none or action is not :regroup
     :no_disposal => takes_none or not disposes
     :other => true
+  }
+}
+
+// There's one breach for each condition that the action would break, in order, and no other.
+spec fn are_exact(
+  breaches: [Breach],
+  action: Action,
+  parts: [Part],
+  restrictions: [Restriction],
+  today: Date,
+) -> Bool {
+  broken = restrictions.filter(rule => not is_kept(rule, action, parts, today))
+  breaches.size == broken.size
+    and every i in 0..broken.size { reports(breaches[i], broken[i], parts) }
+}
+
+// `breach` names this condition, and just the parts that it bans or that would be left behind.
+spec fn reports(breach: Breach, rule: Restriction, parts: [Part]) -> Bool {
+  names_taken = rule.kind is not :keep_together
+  breach.condition_id == rule.id and breach.kind == rule.kind and every id: Int {
+    breach.part_ids.has(id) == (rule.part_ids.has(id) and is_among(id, parts) == names_taken)
   }
 }
 
