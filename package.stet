@@ -16,4 +16,7 @@ limits src/main.stet
   only src/conditions may use src/access.conditions_to_record, src/access.coverage_to_record
   only src/intake may use src/conditions.cover
 
+  // The rules only know what they're told, so one module loads the conditions and asks them.
+  only src/clearance may use src/rules.clear
+
   nobody may use db.unchecked

@@ -31,6 +31,24 @@ import ./conditions
 import ./catalog
 import ./intake
 import ./replies
+import ./clearance
+import ./holds
+import ./labels
+
+// Parts are only held or moved as the rules allowed during the same transaction.
+claim before holds.place(_, _, cleared) inside db.change {
+  any clearance.check_action(_, _, _) returned found { identical(found, cleared) }
+}
+
+claim before labels.move(_, _, cleared, _) inside db.change {
+  any clearance.check_action(_, _, _) returned found { identical(found, cleared) }
+}
+
+// A disposal is only completed once the rules have been asked again.
+claim before holds.close(_, _, _, state, _) inside db.change {
+  state is not :disposed
+    or any clearance.check_action(_, _, _) returned found { found.action is :complete_disposal }
+}
 
 fn add_routes(edit router: http.Router<Text>) {
   // Every route needs an account, apart from the health check.
