@@ -119,6 +119,24 @@ test "by no route does a volunteer do a curator's job, or a forged token sign in
   access_test.run(with_server, set_up_roles, [:shared("/*")], read_rows: test_db.rows)
 }
 
+// The test above can't compare the rows around these, since each only works once.
+test "a volunteer's split, completion or withdrawal changes nothing" {
+  with_server(() => {
+    val = add_account("val", "volunteer")
+    box = add_object(add_gift("Ada"), "Box", ["a", "b"])
+    _ = scene.propose(["{box}.1"])
+    path = each("/objects/2027.1.1/split", "/disposals/1/complete", "/disposals/1/withdraw")
+    body: Text = if path.ends_with("split") { scene.regrouping_body(["{box}.2"]) } else { "" }
+    before = scene.look_up(box).body
+    expect val.post(path, body).status() == 403 and scene.look_up(box).body == before
+
+    // A curator who isn't the admin can send the same request.
+    status = add_account("cy", "curator").post(path, body).status()
+    expect status == if path.ends_with("split") { 201 } else { 200 }
+    expect scene.look_up(box).body != before
+  })
+}
+
 test "a stranger can't tell that a gift was given, or by whom" {
   set_time_limit(5m)
   two_worlds.run(with_server, worlds => {

@@ -109,7 +109,11 @@ pub fn dispose_of(numbers: List<Text>) {
 }
 
 pub fn regrouping_body(numbers: List<Text>) -> Text {
-  json.object().put("title", "Regrouped").put("numbers", numbers).finish()
+  json.object()
+    .put("title", "Regrouped")
+    .put("description", "They match")
+    .put("numbers", numbers)
+    .finish()
 }
 
 pub fn make_set(numbers: List<Text>) -> Reply { curator().post("/sets", regrouping_body(numbers)) }
