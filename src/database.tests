@@ -4,6 +4,7 @@ import sql { Statement }
 import server/db { Db }
 import server/scenarios
 import server/test_db
+import ./main as program
 import ./scene { add_condition, add_gift, add_object, dispose_of, lend, propose, with_server }
 
 with scenarios, Keys, keys.KeyChecks = scene.fake_keys()
@@ -216,5 +217,35 @@ test "a held part can't be promised again, freed or regrouped" {
       "update label set is_current = false where part_id = 2",
       "insert into label (number, object, part_id) values ('2027.1.1.3', '2027.1.1', 2)",
     ])
+  })
+}
+
+// A split pair, as it was saved before a condition kept its numbers or a label its last day.
+const older_rows: Sql = """
+  insert into catalog_number values
+    ('2027.1', '2027', 1, 'gift'),
+    ('2027.1.1', '2027.1', 1, 'object'), ('2027.1.2', '2027.1', 2, 'object'),
+    ('2027.1.1.1', '2027.1.1', 1, 'part'), ('2027.1.1.2', '2027.1.1', 2, 'part'),
+    ('2027.1.2.1', '2027.1.2', 1, 'part');
+  insert into gift (number, donor, credit_line, received_on, description)
+    values ('2027.1', 'Ada', 'Gift of Ada', '2027-02-01', '');
+  insert into object (number, title, description)
+    values ('2027.1.1', 'Pair', ''), ('2027.1.2', 'Saucer', '');
+  with parts as (insert into part (gift, name) values ('2027.1', 'cup'), ('2027.1', 'saucer'))
+  insert into label (number, object, part_id, is_current) values
+    ('2027.1.1.1', '2027.1.1', 1, true), ('2027.1.1.2', '2027.1.1', 2, false),
+    ('2027.1.2.1', '2027.1.2', 2, true);
+  insert into condition (gift, kind, wording, is_on_whole_gift)
+    values ('2027.1', 'no_regrouping', 'As it is now', true);
+  insert into coverage values ('2027.1', 1, 1), ('2027.1', 1, 2)
+  """
+
+test "a register that an older build saved keeps its conditions through the migrations" {
+  older_steps = Migrations.steps[..30]  // These are the ones before add_label_retired_on.
+  test_db.run(program.main, older_steps, inserts: [older_rows], () => {
+    lid = scene.issued(scene.curator().post("/objects/2027.1.1/parts", `{"name":"lid"}`))
+    expect scene.obstacles(scene.make_set([lid, "2027.1.1.2"]))
+      == ["no_regrouping 2027.1.2.1 {lid}"]
+    expect lend(["2027.1"]).status() == 201
   })
 }
