@@ -7,7 +7,8 @@
 // - A part loses its donor or a condition. Those rows can't be changed or deleted.
 // - A part misses a condition. The database checks each new part and each new condition for that.
 // - A condition is broken, or things that stay together are parted. rules.stet is proved to refuse
-//   that, and the database checks each loan, exhibit, regrouping and disposal again.
+//   that, the claims below say that it's asked first, and the database checks each loan, exhibit,
+//   regrouping and disposal again.
 // - A part is promised twice. rules.stet refuses that, and so does a unique index.
 // - A volunteer does a curator's job. access.stet only lets a Curator write those tables, and
 //   `add_routes` is proved to keep every write but intake for curators.
