@@ -1,7 +1,8 @@
 // Who may do what.
+import tasks
 import server/access_test { Customer }
 import server/request_search
-import server/scenarios { anonymous, start }
+import server/scenarios { anonymous, start, wait }
 import server/test_db
 import server/two_worlds
 import ./scene { add_account, add_gift, add_object, curator, gift_body, with_server }
@@ -16,6 +17,24 @@ test "only a curator hands out tokens, and a new token ends the last one" {
     expect val.post("/accounts/2/token", "").status() == 403
     expect curator().post("/accounts/2/token", "").status() == 201
     expect val.post("/gifts", gift_body("Ada")).status() == 401
+  })
+}
+
+test "a curator can't take an account back with a request that began before the token ended" {
+  with_server(() => {
+    cy = add_account("cy", "curator")
+    replies = tasks.map_index(2, index => {
+      if index == 0 {
+        return cy.with_slow_body(1s).post("/accounts/2/token", "\{}")
+      }
+
+      wait(200ms)
+      curator().post("/accounts/2/token", "")
+    })
+
+    expect replies.map(reply => reply.status()) == [401, 201]
+    successor = scene.with_token("successor", replies[1].text_at("token"))
+    expect successor.get("/gifts").status() == 200
   })
 }
 
