@@ -11,6 +11,10 @@ limits src/main.stet
   only src/labels may use src/access.labels_to_attach, src/access.labels_to_retire
   only src/holds may use src/access.holds_to_manage, src/access.held_parts_to_manage
 
+  // The library's callers aren't checked again in a route's transaction, so their token may have
+  // ended by then.
+  nobody may use http.SignedIn.admit, http.Staff.admit, http.MaybeStaff.admit, verbs.HasRole.admit
+
   // Regrouping can't reach a part's donor or its conditions.
   only src/intake may use src/access.gifts_to_record, src/access.parts_to_record
   only src/conditions may use src/access.conditions_to_record, src/access.coverage_to_record

@@ -38,6 +38,54 @@ test "a curator can't take an account back with a request that began before the 
   })
 }
 
+// Each of these works on the register that the test below sets up.
+const writes = [
+  ("/gifts", `{"donor":"Ben","credit_line":"Gift of Ben","received_on":"2027-02-01"}`),
+  ("/gifts/2027.1/objects", `{"title":"Doll"}`),
+  ("/objects/2027.1.1/parts", `{"name":"e"}`),
+  ("/gifts/2027.1/conditions", `{"kind":"no_loan","wording":"Not to leave","covers":["2027.1"]}`),
+  ("/objects/2027.1.1/split", `{"title":"Lid","numbers":["2027.1.1.4"]}`),
+  ("/sets", `{"title":"Pair","numbers":["2027.1.1.4","2027.1.2"]}`),
+  ("/loans", `{"borrower":"County Hall","due_on":"2028-01-01","numbers":["2027.1.2"]}`),
+  ("/loans/1/return", `{}`),
+  ("/exhibits", `{"title":"Tea time","numbers":["2027.1.2"]}`),
+  ("/exhibits/2/close", `{}`),
+  ("/disposals", `{"reason":"Moth","numbers":["2027.1.2"]}`),
+  ("/disposals/3/complete", `{}`),
+  ("/disposals/3/withdraw", `{}`),
+  ("/accounts", `{"name":"Di","role":"curator"}`),
+  ("/accounts/1/token", `{}`),
+]
+
+fn snapshot() -> Text {
+  accounts = test_db.rows("select id, coalesce(token_hash::text, '') from account where id <> 2")
+  "{accounts} {curator().get("/gifts").body} {scene.look_up("2027.1").body}"
+}
+
+test "a write that's still arriving is only saved if its token hasn't ended" {
+  set_time_limit(5m)
+  with_server(() => {
+    cy = add_account("cy", "curator")
+    gift = add_gift("Ada")
+    (box, _) = (add_object(gift, "Box", ["a", "b", "c", "d"]), add_object(gift, "Cup"))
+    _ = (scene.lend(["{box}.1"]), scene.exhibit(["{box}.2"]), scene.propose(["{box}.3"]))
+    before = snapshot()
+
+    (path, body) = writes[each(0..writes.size)]
+    has_ended = each(false, true)
+    (reply, _) = tasks.all(
+      () => cy.with_slow_body(1s).post(path, body),
+      () => {
+        wait(200ms)
+        if has_ended { _ = scene.new_token("successor", account_id: 2) }
+      },
+    )
+
+    expect (snapshot() == before) == has_ended
+    expect if has_ended { reply.status() == 401 } else { reply.status() is 200 | 201 }
+  })
+}
+
 test "ADMIN_TOKEN outlasts a new token for its account, and ends when the setting changes" {
   with_server(() => {
     first = scene.new_token("first", account_id: 1)
