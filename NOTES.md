@@ -20,9 +20,12 @@
 6. Nothing is promised twice: a part that's on loan, on exhibit, proposed for disposal or disposed
    of isn't lent, exhibited, regrouped or disposed of.
 7. Only a curator regroups, lends, exhibits or disposes of anything.
+8. A token that has been replaced does nothing more, even by a request that was still arriving.
 
 ## Other rules
 - Nobody sees anything without an account, since a donor may be anonymous in the credit line.
+- A change that the database had already begun when its token was replaced may still be saved. It
+  counts as having come first.
 - Days are those of UTC. `received_on` may be up to a day ahead and `due_on` a day behind, for a
   museum in another time zone. A year has four digits.
 - A condition holds through its `until` day, or for good if it has none.

@@ -2,44 +2,89 @@
 // functions. Everyone who is signed in reads the whole register, and a function that writes takes
 // the caller that it needs.
 
+import error
 import json { Json }
 import keys
 import sql { Row }
 import server/auth
+import server/db { Tx }
 import server/http { SignedIn, Staff }
 import server/tables
+import server/verbs
 
 // ## Callers
 
-pub type Curator = Staff<Text>
+// What a caller signed in with. The admin's token is a setting. Every other is stored, as its hash.
+pub type Token = admin | issued(account_id: Int, hash: [u8; 32])
+
+fn Token.account(self) -> Text {
+  match self {
+    :admin => "1"  // The first migration adds this account, which is a curator.
+    :issued(account_id, _) => "{account_id}"
+  }
+}
 
 // Anyone who has an account, including a curator.
-pub type Volunteer = SignedIn<Text>
+pub check Volunteer {}
+
+pub Volunteer is verbs.Caller<Token> {
+  checks = ["current token"]
+  fn admit(take by: SignedIn<Token>, _: (), edit tx: Tx) -> Volunteer {
+    must_have_current_token(edit tx, by)
+    Volunteer {}
+  }
+}
+
+pub check Curator { staff: Staff<Token> }
+
+pub Curator is verbs.Caller<Token> {
+  checks = ["current token"]
+  fn admit(take by: Staff<Token>, _: (), edit tx: Tx) -> Curator {
+    must_have_current_token(edit tx, http.caller_of_staff(by))
+    Curator { staff: by }
+  }
+}
+
+// `sign_in` runs when a request's headers arrive, and the token may be replaced before its body
+// does. So each route looks again, in its own transaction.
+fn must_have_current_token(edit tx: Tx, caller: SignedIn<Token>) {
+  own = Accounts.readable(caller.owner())
+  is_current = match caller.id {
+    :admin => true
+    :issued(_, hash) => tx.one<Int>("select id from {own} where token_hash = {hash}") is not none
+  }
+
+  if not is_current {
+    fail error.new(401, "this token has been replaced", code: "token_ended")
+  }
+}
 
 // In order of rank, since the library knows a role by its number.
 pub type Role = volunteer | curator
 pub Role is Json
 pub Role is Row
 
-// The first migration adds this account, which is a curator.
-const admin_id: Str = "1"
-
 data TokenOwner is Row { id: Int, role: Role }
 
-// The admin's token is a setting. Every other is stored, as its hash.
-pub fn sign_in(request: http.SignInRequest, admin_token: keys.Key) -> auth.SignIn<Text> {
+pub fn sign_in(request: http.SignInRequest, admin_token: keys.Key) -> auth.SignIn<Token> {
   proof = auth.verify_key("ADMIN_TOKEN", request.bearer(), admin_token) catch e {
     return auth.key_unavailable(e)
   }
 
   if proof is not none {
-    return auth.by_proof_lookup(proof, _ => :found(copy admin_id, Int(Role.curator)))
+    return auth.by_proof_lookup_with_id(
+      proof,
+      _ => :found(Token.admin, Int(Role.curator)),
+      Token.account,
+    )
   }
 
-  auth.by_hash(request.bearer(), hash => {
-    owner = Accounts.whole().find_by_token<TokenOwner>("token_hash", hash) else return :unknown
-    :found("{owner.id}", Int(owner.role))
-  })
+  auth.by_hash_with_id(request.bearer(), find_issued, Token.account)
+}
+
+fn find_issued(take hash: [u8; 32]) -> auth.LookupResult<Token> {
+  owner = Accounts.whole().find_by_token<TokenOwner>("token_hash", hash) else return :unknown
+  :found(:issued(owner.id, hash), Int(owner.role))
 }
 
 // ## Tables
@@ -52,7 +97,7 @@ Accounts is tables.OfMember {
 }
 
 pub fn accounts_to_manage(curator: Curator) -> sql.Writable<Accounts, sql.Everyone> {
-  Accounts.whole().for_staff(curator)
+  Accounts.whole().for_staff(curator.staff)
 }
 
 pub type Numbers {}

@@ -9,7 +9,7 @@ import server/verbs { Verbs }
 import ./access { Curator, Role }
 import ./fields { Name }
 
-pub fn add_routes(edit router: http.Router<Text>) {
+pub fn add_routes(edit router: http.Router<access.Token>) {
   router.change("POST /accounts", add_account)
 
   // A token is never stored, so a retry can't be sent the same one. It gets a new one.

@@ -13,7 +13,7 @@ import ./labels
 import ./numbers { Level, Number }
 import ./rules { Status }
 
-pub fn add_routes(edit router: http.Router<Text>) {
+pub fn add_routes(edit router: http.Router<access.Token>) {
   router.query("GET /numbers/:number", look_up)
   router.query("GET /gifts", list_gifts)
   router.query("GET /objects", list_objects)

@@ -14,7 +14,7 @@ import ./numbers { Number, NumberList }
 import ./replies { Saved, saved }
 import ./rules { Kind }
 
-pub fn add_routes(edit router: http.Router<Text>) {
+pub fn add_routes(edit router: http.Router<access.Token>) {
   router.change_then("POST /gifts/:gift/conditions", record_condition, new_condition)
 }
 

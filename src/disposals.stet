@@ -14,7 +14,7 @@ import ./holds { Filter, State, WithParts }
 import ./numbers { NumberList }
 import ./replies { Saved, saved }
 
-pub fn add_routes(edit router: http.Router<Text>) {
+pub fn add_routes(edit router: http.Router<access.Token>) {
   router.query("GET /disposals", list)
   router.query("GET /disposals/:id", show)
   router.change_then(

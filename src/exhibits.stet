@@ -13,7 +13,7 @@ import ./holds { Filter, State, WithParts }
 import ./numbers { NumberList }
 import ./replies { Saved, saved }
 
-pub fn add_routes(edit router: http.Router<Text>) {
+pub fn add_routes(edit router: http.Router<access.Token>) {
   router.query("GET /exhibits", list)
   router.query("GET /exhibits/:id", show)
   router.change_then("POST /exhibits", open_exhibit, (_, tx, id) => Created(try find(edit tx, id)))

@@ -13,7 +13,7 @@ import ./labels
 import ./numbers { Number }
 import ./fields { Day, Description, Name, Wording }
 
-pub fn add_routes(edit router: http.Router<Text>) {
+pub fn add_routes(edit router: http.Router<access.Token>) {
   router.change_then("POST /gifts", record_gift, catalog.new_entry<Volunteer>)
   router.change_then("POST /gifts/:gift/objects", record_object, catalog.new_entry<Volunteer>)
   router.change_then("POST /objects/:object/parts", record_part, catalog.new_entry<Volunteer>)

@@ -12,6 +12,8 @@
 // - A part is promised twice. rules.stet refuses that, and so does a unique index.
 // - A volunteer does a curator's job. access.stet only lets a Curator write those tables, and
 //   `add_routes` is proved to keep every write but intake for curators.
+// - Someone acts after their token was replaced. access.stet's callers look at it again in the
+//   route's transaction, and package.stet keeps routes from taking the library's, which don't.
 // - A stranger sees the register. `add_routes` is proved to add no such route.
 
 import cores
@@ -51,7 +53,7 @@ claim before holds.close(_, _, _, state, _) inside db.change {
     or any clearance.check_action(_, _, _) returned found { found.action is :complete_disposal }
 }
 
-fn add_routes(edit router: http.Router<Text>) {
+fn add_routes(edit router: http.Router<access.Token>) {
   // Every route needs an account, apart from the health check.
   claim before http.Router.adds(_, route, _) {
     route.entry is :credential | :staff or route.text == "GET /healthz"

@@ -14,7 +14,7 @@ import ./numbers { Number, NumberList }
 import ./replies { Saved, saved }
 import ./rules { Cleared }
 
-pub fn add_routes(edit router: http.Router<Text>) {
+pub fn add_routes(edit router: http.Router<access.Token>) {
   router.change_then("POST /objects/:object/split", split, catalog.new_entry<Curator>)
   router.change_then("POST /sets", form_set, catalog.new_entry<Curator>)
 }
