@@ -10,6 +10,21 @@
   only ties their loans and disposals. A donor can forbid regrouping with a condition of its own.
 - **Should a new token for account 1 end ADMIN_TOKEN?** For now it doesn't, and only changing the
   setting does. Otherwise one lost reply could leave the museum with no curator who can sign in.
+- **Which conditions should a part that's found later take on?** For now, those on all the rest of
+  its object. That can be too few: once a `no_disposal` teapot is in a set with a tray, a lid that's
+  added to the set may be disposed of. It can also be too many: a key that's added beside a lone
+  `no_exhibit` letter can never be shown. The volunteer could instead say which part it belongs with.
+- **Should an `other` condition stop a disposal until a curator confirms it?** For now it doesn't,
+  and the replies to a proposal and its completion don't mention it. So "offer it back to my family
+  first" is only seen by someone who looks the number up.
+- **Should recording a condition warn of anything?** For now it doesn't, even if the thing is
+  already on loan against it, or its `until` has passed, as with 2007 typed for 2070.
+- **Should `until` be the museum's own day?** For now it's UTC's, so in California a ban ends in the
+  afternoon of its last day. A setting for the time zone would mend that.
+- **Should an object's number in `numbers` include parts that have left it?** For now it doesn't, so
+  a loan of a pair that has been split takes only the part that stayed, though a lookup shows both.
+- **Should a curator be able to list accounts, or close one?** For now no route does. So after a
+  token leaks, finding the accounts that it added takes a query on the table `account`.
 
 ## What must always hold
 1. A catalog number is never given out twice, even after a disposal.
