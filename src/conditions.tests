@@ -69,6 +69,19 @@ test "a part that's found later takes on the conditions of its whole object" {
   })
 }
 
+test "a lid isn't added to a set of a teapot and a tray without the teapot's condition" {
+  with_server(() => {
+    gift = add_gift("Ada", "2026-05-01")
+    (teapot, tray) = (add_object(gift, "Teapot"), add_object(gift, "Tray"))
+    _ = add_condition(gift, "no_disposal", [teapot])
+    expect issued(scene.make_set([teapot, tray])) == "2026.1.3"
+
+    lid = curator().post("/objects/2026.1.3/parts", `{"name":"lid"}`)
+    expect lid.status() == 409 and lid.text_at("code") == "unclear_conditions"
+    expect look_up("2026.1.3.3").status() == 404
+  })
+}
+
 test "a condition covers an object and a part that are recorded at the same time" {
   set_time_limit(5m)
   with_server(() => {
