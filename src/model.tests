@@ -162,11 +162,12 @@ fn expect_conflict(reply: Reply, code: Str) {
   expect reply.status() == 409 and reply.text_at("code") == code
 }
 
+// The thing might belong with any of `siblings`, so it mustn't miss a condition of any.
 fn Model.add_thing(edit self, object: Str, siblings: [Int]) -> Text {
   (gift, number) = (above(object), @issue(object))
   inherited = @promises.filter(promise => {
     promise.whole_gift == some(gift)
-      or (siblings.size > 0 and siblings.all(index => @things[index].conditions.has(promise.id)))
+      or siblings.any(index => @things[index].conditions.has(promise.id))
   })
 
   conditions = inherited.map(promise => promise.id)
@@ -185,6 +186,10 @@ fn Model.record_part(edit self, pick: Pick) {
   reply = curator().post("/objects/{object}/parts", `{"name":"lid"}`)
   if above(object) == "SET" { return expect_conflict(reply, "mixed_set") }
   siblings = @named(reply, [object]) else return
+  if Set.of(siblings.map(index => copy @things[index].conditions)).size > 1 {
+    return expect_conflict(reply, "unclear_conditions")
+  }
+
   number = @add_thing(object, siblings)
   expect issued(reply) == number
 }
@@ -371,5 +376,17 @@ test "they agree on each action under each condition, on its last day and the ne
   var steps: List<Step> = if action is :complete(_) { [:propose(left)] } else { [] }
   steps.push(:condition(each(Wish.all), pair, :today))
   steps.extend([:wait_until(:tonight), action, :wait_until(:early_tomorrow), action])
+  run_history(steps)
+}
+
+// Nor does it often add a part just after a condition has made an object's parts differ.
+test "they agree on a part that's found beside one with a condition, however they came together" {
+  set_time_limit(5m)
+  covered = Picks { first: each(3, 4), second: none }
+  var steps: List<Step> = [:condition(each(Wish.all), covered, each(:for_good, :yesterday))]
+
+  // The first pair's left half may join a half of Ada's other pair.
+  if each(false, true) { steps.push(:form_set(Picks { first: 3, second: 9 })) }
+  steps.push(:record_part(0))
   run_history(steps)
 }
