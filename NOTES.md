@@ -10,10 +10,6 @@
   only ties their loans and disposals. A donor can forbid regrouping with a condition of its own.
 - **Should a new token for account 1 end ADMIN_TOKEN?** For now it doesn't, and only changing the
   setting does. Otherwise one lost reply could leave the museum with no curator who can sign in.
-- **Which conditions should a part that's found later take on?** For now, those on all the rest of
-  its object. That can be too few: once a `no_disposal` teapot is in a set with a tray, a lid that's
-  added to the set may be disposed of. It can also be too many: a key that's added beside a lone
-  `no_exhibit` letter can never be shown. The volunteer could instead say which part it belongs with.
 - **Should an `other` condition stop a disposal until a curator confirms it?** For now it doesn't,
   and the replies to a proposal and its completion don't mention it. So "offer it back to my family
   first" is only seen by someone who looks the number up.
@@ -36,6 +32,8 @@
    of isn't lent, exhibited, regrouped or disposed of.
 7. Only a curator regroups, lends, exhibits or disposes of anything.
 8. A token that has been replaced does nothing more, even by a request that was still arriving.
+9. A found part has the donor and every condition of the part that it belongs with, as they are
+   when it's recorded.
 
 ## Other rules
 - Nobody sees anything without an account, since a donor may be anonymous in the credit line.
@@ -46,10 +44,9 @@
 - A condition holds through its `until` day, or for good if it has none.
 - A condition covers only its own gift. The gift's number covers all of it, including what's
   recorded later. An object's number covers every part that has ever been in that object.
-- A part that's added to an object takes on each condition that covers all of the parts still in
-  it. It starts in store, even if the others are away.
-- A part can't be added to a `SET` object, or to one that has nothing left in it. Record it under
-  its gift, and then form a set.
+- A part that's added to an object starts in store, even if the others are away.
+- A part can't be added to an object that has nothing left in it. That gets `empty_number`, or
+  `other_object` if it has a `belongs_with`.
 - A condition is recorded even if the thing is already on loan or on show. It governs what's done
   from then on.
 - In `numbers`, a part's former number means that part. A gift's or an object's number means what's
@@ -63,9 +60,9 @@
 - A loan or an exhibit begins when it's recorded, and ends for all of its parts at once. An overdue
   loan is still a loan. Nothing can be booked ahead.
 - A 409's `code` is the first of these that applies: `closed`, `other_gift`, `mixed_set`,
-  `empty_number`, `other_object`, `one_object`, `blocked`, `whole_object`. The `details` of
-  `empty_number` are those numbers. Those of `blocked` have the statuses first, and then the
-  conditions in the order that they were recorded.
+  `empty_number`, `other_object`, `one_object`, `blocked`, `whole_object`, `unclear_conditions`.
+  The `details` of `empty_number` are those numbers. Those of `blocked` have the statuses first, and
+  then the conditions in the order that they were recorded.
 - A disposal is checked again when it's completed.
 - A loan, an exhibit or a disposal lists the numbers that its parts had at the time.
 - The list of objects leaves out those that regrouping has emptied, and keeps those disposed of.

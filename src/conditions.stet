@@ -75,15 +75,24 @@ fn insert(volunteer: Volunteer, edit tx: Tx, gift: Number, terms: Terms, covers:
     """))
 }
 
-// Returns the conditions that a new part takes on beside `siblings`: those on its whole gift, and
-// those that cover every one of them.
-pub fn inherited(edit tx: Tx, gift: Number, siblings: [Int]) -> List<Int> {
+// Returns the conditions that a new part takes on: those on its whole gift, and all of those on the
+// part that it belongs with.
+pub fn inherited(edit tx: Tx, gift: Number, companion_id: Int?) -> List<Int> {
   tx.all<Int>("""
     select id from {access.conditions()} where gift = {gift} and is_on_whole_gift
     union
-    select condition_id from {access.coverage()} where part_id = any({siblings})
-    group by condition_id having count(*) = {siblings.size}
+    select condition_id from {access.coverage()} where part_id = {companion_id}
     """)
+}
+
+// Returns whether a condition, even one that has ended, is on some of these parts and not on all.
+pub fn differ_among(edit tx: Tx, part_ids: [Int]) -> Bool {
+  uneven = tx.one<Int>("""
+    select condition_id from {access.coverage()} where part_id = any({part_ids})
+    group by condition_id having count(*) < {part_ids.size} limit 1
+    """)
+
+  uneven is not none
 }
 
 // Puts each of these conditions on each of these parts.

@@ -1,9 +1,10 @@
 import keys
 import tasks
-import server/scenarios
+import server/scenarios { Reply }
 import server/test_db
 import ./scene {
-  add_condition, add_gift, add_object, condition_ids, curator, issued, look_up, with_server,
+  add_condition, add_gift, add_object, condition_ids, curator, issued, look_up, post_part,
+  with_server,
 }
 
 with scenarios, Keys, keys.KeyChecks = scene.fake_keys()
@@ -61,24 +62,83 @@ test "a part that's found later takes on the conditions of its whole object" {
     gift = add_gift("Ada")
     teapot = add_object(gift, "Teapot", ["pot", "stand"])
     on_object = add_condition(gift, "no_loan", [teapot])
-    _ = add_condition(gift, "no_exhibit", ["{teapot}.2"])
     on_gift = add_condition(gift, "no_disposal", [gift])
-    expect issued(curator().post("/objects/{teapot}/parts", `{"name":"lid"}`)) == "2027.1.1.3"
+    expect issued(post_part(teapot, "lid")) == "2027.1.1.3"
     expect condition_ids("2027.1.1.3") == [on_object, on_gift]
-    expect curator().post("/objects/{gift}/parts", `{"name":"lid"}`).status() == 404
+    expect post_part(gift, "lid").status() == 404
+
+    _ = add_condition(gift, "no_exhibit", ["{teapot}.2"])
+    expect_hint(post_part(teapot, "strainer"), "unclear_conditions")
+    expect issued(post_part(teapot, "strainer", "{teapot}.1")) == "2027.1.1.4"
+    expect condition_ids("2027.1.1.4") == [on_object, on_gift]
   })
 }
 
-test "a lid isn't added to a set of a teapot and a tray without the teapot's condition" {
+fn expect_hint(reply: Reply, code: Str) {
+  expect reply.status() == 409 and reply.text_at("code") == code
+  expect reply.text_at("error").contains("give belongs_with")
+}
+
+test "a teapot's lid takes the teapot's donor and condition, in a set of one gift or of two" {
   with_server(() => {
     gift = add_gift("Ada", "2026-05-01")
     (teapot, tray) = (add_object(gift, "Teapot"), add_object(gift, "Tray"))
-    _ = add_condition(gift, "no_disposal", [teapot])
+    id = add_condition(gift, "no_disposal", [teapot])
     expect issued(scene.make_set([teapot, tray])) == "2026.1.3"
 
-    lid = curator().post("/objects/2026.1.3/parts", `{"name":"lid"}`)
-    expect lid.status() == 409 and lid.text_at("code") == "unclear_conditions"
+    expect_hint(post_part("2026.1.3", "lid"), "unclear_conditions")
     expect look_up("2026.1.3.3").status() == 404
+    expect issued(post_part("2026.1.3", "lid", "2026.1.1.1")) == "2026.1.3.3"
+    expect condition_ids("2026.1.3.3") == [id]
+    expect scene.obstacles(scene.propose(["2026.1.3.3"])) == ["no_disposal 2026.1.3.3"]
+    expect issued(post_part("2026.1.3", "doily", "2026.1.3.2")) == "2026.1.3.4"
+    expect condition_ids("2026.1.3.4") == []
+
+    expect add_object(add_gift("Ben", "2026-05-01"), "Spoon") == "2026.2.1"
+    expect issued(scene.make_set(["2026.1.3.1", "2026.2.1"])) == "SET.1"
+    expect_hint(post_part("SET.1", "strainer"), "mixed_set")
+    for (number, status, code) in [
+      ("2026.1.3.2", 409, "other_object"),
+      ("2026.2.1", 409, "other_object"),
+      ("2026.9.1.1", 400, "unknown_number"),
+    ] {
+      reply = post_part("SET.1", "strainer", number)
+      expect reply.status() == status and reply.text_at("code") == code
+    }
+
+    expect issued(post_part("SET.1", "strainer", "2026.1.1.1")) == "SET.1.3"
+    strainer = scene.part_at("SET.1.3")
+    expect strainer.donor == "Ada" and strainer.credit_line == "Gift of Ada"
+    expect strainer.condition_ids == [id] and strainer.former_numbers == []
+    expect look_up("2026.1").json_at("leads_to").contains("SET.1.3")
+    expect look_up("2026.2").json_at("leads_to") == `["SET.1.2"]`
+  })
+}
+
+test "a part can belong with one that's away, but not with one that's gone, a gift or an object" {
+  with_server(() => {
+    gift = add_gift("Ada")
+    (box, doll) = (add_object(gift, "Box", ["gone", "lent"]), add_object(gift, "Doll"))
+    scene.dispose_of(["{box}.1", doll])
+    _ = (add_condition(gift, "no_exhibit", ["{box}.1"]), scene.lend(["{box}.2"]))
+    for (object, number) in [(box, "{box}.1"), (box, box), (box, gift), (doll, "{doll}.1")] {
+      expect post_part(object, "key", number).text_at("code") == "other_object"
+    }
+
+    // What has been disposed of doesn't make the conditions unclear.
+    expect issued(post_part(box, "key", each(none, some("2027.1.1.2")))) == "{box}.3"
+    expect scene.part_at("{box}.3").status == "in_store" and condition_ids("{box}.3") == []
+  })
+}
+
+test "a later condition on a teapot's old object misses a lid that was never in it" {
+  with_server(() => {
+    gift = add_gift("Ada")
+    teapot = add_object(gift, "Teapot")
+    set = issued(scene.make_set([teapot, add_object(gift, "Tray")]))
+    lid = issued(post_part(set, "lid", "{teapot}.1"))
+    id = add_condition(gift, "no_disposal", [teapot])
+    expect condition_ids("{teapot}.1") == [id] and condition_ids(lid) == []
   })
 }
 

@@ -3,6 +3,7 @@ import error
 import json { Json }
 import server/db { Tx }
 import server/http { Created }
+import server/row
 import server/verbs { Verbs }
 import ./access { Volunteer }
 import ./catalog
@@ -58,33 +59,64 @@ fn record_object(volunteer: Volunteer, edit tx: Tx, gift: Number, new: NewObject
 
   // An object that's all of a piece is its own one part, so that it can join a set as any part can.
   names: List<Name> = if new.parts.is_empty() { [new.title] } else { new.parts }
-  _ = add_parts(volunteer, edit tx, gift, object, names, siblings: [])
+  _ = add_parts(volunteer, edit tx, gift, object, names, companion_id: none)
   saved(object)
 }
 
-data NewPart is Json { name: Name }
+data NewPart is Json { name: Name, belongs_with: Number? = none }
 
+// A found part takes the gift and the conditions of a companion, which is in the same object.
 fn record_part(volunteer: Volunteer, edit tx: Tx, object: Number, new: NewPart) -> Saved<Number> {
   numbers.must_exist(edit tx, object, :object)
-  gift = numbers.parent_of(object)
-  if gift == numbers.mixed_sets {
-    fail error.conflict("record the part under its gift, and then form a set", code: "mixed_set")
+  companion_id = if new.belongs_with is some(number) {
+    named_companion(edit tx, object, number)
+  } else {
+    any_companion(edit tx, object)
   }
 
-  siblings = clearance.select(edit tx, [object]).map(part => part.id)
-  saved(add_parts(volunteer, edit tx, gift, object, [new.name], siblings)[0])
+  gift = row.required(tx.one<Number>("select gift from {access.parts()} where id = {companion_id}"))
+  saved(add_parts(volunteer, edit tx, gift, object, [new.name], companion_id)[0])
 }
 
-// Returns the new parts' numbers. `siblings` are the parts that the object already has.
+fn named_companion(edit tx: Tx, object: Number, number: Number) -> Int {
+  if numbers.levels_of(edit tx, [number])[number] is :part {
+    part = clearance.select(edit tx, [number])[0]
+    if numbers.parent_of(part.number) == object and part.status != :disposed { return part.id }
+  }
+
+  fail error.conflict("belongs_with isn't a part that's still in this object", code: "other_object")
+}
+
+// Only the volunteer knows what a part belongs with, so this fails unless it makes no difference.
+fn any_companion(edit tx: Tx, object: Number) -> Int {
+  if numbers.parent_of(object) == numbers.mixed_sets {
+    fail error.conflict(
+      "this set was formed from several gifts, so give belongs_with, the part that this one goes with",
+      code: "mixed_set",
+    )
+  }
+
+  part_ids = clearance.select(edit tx, [object]).map(part => part.id)
+  if conditions.differ_among(edit tx, part_ids) {
+    fail error.conflict(
+      "its parts have different conditions, so give belongs_with, the part that this one goes with",
+      code: "unclear_conditions",
+    )
+  }
+
+  part_ids[0]
+}
+
+// Returns the new parts' numbers. A new object's parts have no companion.
 fn add_parts(
   volunteer: Volunteer,
   edit tx: Tx,
   gift: Number,
   object: Number,
   names: [Name],
-  siblings: [Int],
+  companion_id: Int?,
 ) -> List<Number> {
-  inherited = conditions.inherited(edit tx, gift, siblings)
+  inherited = conditions.inherited(edit tx, gift, companion_id)
   ids = tx.execute_all<Int>("""
     insert into {access.parts_to_record(volunteer)} (gift, name)
     select {gift}, name from unnest({names}::text[]) with ordinality as given (name, position)

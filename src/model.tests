@@ -19,9 +19,12 @@ type Term = for_good | yesterday | today | tomorrow
 // Each takes the clock to 00:05 or 23:55 UTC, where a day that's off by an hour would show.
 type Later = tonight | early_tomorrow
 
+// What a volunteer says that a found part belongs with.
+type Hint = unsaid | picked_thing | any_number(Pick)
+
 type Step =
   | record_object(Bool)
-  | record_part(Pick)
+  | record_part(Pick, Hint)
   | condition(Wish, Picks, Term)
   | lend(Picks)
   | exhibit(Picks)
@@ -164,7 +167,8 @@ fn expect_conflict(reply: Reply, code: Str) {
 
 // The thing might belong with any of `siblings`, so it mustn't miss a condition of any.
 fn Model.add_thing(edit self, object: Str, siblings: [Int]) -> Text {
-  (gift, number) = (above(object), @issue(object))
+  gift = if siblings is [first, ..] { copy @things[first].gift } else { above(object) }
+  number = @issue(object)
   inherited = @promises.filter(promise => {
     promise.whole_gift == some(gift)
       or siblings.any(index => @things[index].conditions.has(promise.id))
@@ -181,11 +185,26 @@ fn Model.record_object(edit self, gift: Str) {
   for _ in 0..2 { _ = @add_thing(object, []) }
 }
 
-fn Model.record_part(edit self, pick: Pick) {
-  object = above(@things[pick % @things.size].number())
-  reply = curator().post("/objects/{object}/parts", `{"name":"lid"}`)
-  if above(object) == "SET" { return expect_conflict(reply, "mixed_set") }
-  siblings = @named(reply, [object]) else return
+fn Model.record_part(edit self, pick: Pick, hint: Hint) {
+  thing = @things[pick % @things.size]
+  object = above(thing.number())
+  belongs_with: Text? = match hint {
+    :unsaid => none
+    :picked_thing => thing.numbers[0]
+    :any_number(other) => @issued[other % @issued.size]
+  }
+
+  reply = scene.post_part(object, "lid", belongs_with)
+  siblings = if belongs_with is some(said) {
+    @matching(
+      other => other.numbers.has(said) and other.is_here() and above(other.number()) == object
+    )
+  } else {
+    if above(object) == "SET" { return expect_conflict(reply, "mixed_set") }
+    @named(reply, [object]) else return
+  }
+
+  if siblings.is_empty() { return expect_conflict(reply, "other_object") }
   if Set.of(siblings.map(index => copy @things[index].conditions)).size > 1 {
     return expect_conflict(reply, "unclear_conditions")
   }
@@ -279,7 +298,7 @@ fn Model.regroup(edit self, numbers: List<Text>, is_split: Bool) {
 fn Model.apply(edit self, step: Step) {
   match step {
     :record_object(is_first) => @record_object(if is_first { "2027.1" } else { "2027.2" })
-    :record_part(pick) => @record_part(pick)
+    :record_part(pick, hint) => @record_part(pick, hint)
     :condition(wish, picks, term) => @promise(wish, @picked(picks), term)
     :lend(picks) => @hold(scene.lend(@picked(picks)), @picked(picks), :no_loan)
     :exhibit(picks) => @hold(scene.exhibit(@picked(picks)), @picked(picks), :no_exhibit)
@@ -387,6 +406,6 @@ test "they agree on a part that's found beside one with a condition, however the
 
   // The first pair's left half may join a half of Ada's other pair.
   if each(false, true) { steps.push(:form_set(Picks { first: 3, second: 9 })) }
-  steps.push(:record_part(0))
+  steps.extend([:record_part(0, :unsaid), :record_part(0, :picked_thing)])
   run_history(steps)
 }

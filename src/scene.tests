@@ -57,6 +57,12 @@ pub fn add_object(gift: Str, title: Str, parts: List<Text> = []) -> Text {
   issued(curator().post("/gifts/{gift}/objects", body))
 }
 
+pub fn post_part(object: Str, name: Str, belongs_with: Str? = none) -> Reply {
+  var body = json.object().put("name", name)
+  if belongs_with is some(number) { body = body.put("belongs_with", number) }
+  curator().post("/objects/{object}/parts", body.finish())
+}
+
 pub fn post_condition(gift: Str, kind: Str, covers: List<Text>, until: Str? = none) -> Reply {
   var body =
     json.object().put("kind", kind).put("wording", "As the deed says").put("covers", covers)

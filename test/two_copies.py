@@ -98,7 +98,8 @@ def large_gift():
 
     whole = expect(201, "/sets", {"title": "Stamps", "numbers": [number]})["number"]
     expect(201, f"/objects/{whole}/split", {"title": "Album", "numbers": album["leads_to"]})
-    expect(201, f"/objects/{whole}/parts", {"name": "hinge"})
+    assert expect(409, f"/objects/{whole}/parts", {"name": "hinge"})["code"] == "unclear_conditions"
+    expect(201, f"/objects/{whole}/parts", {"name": "hinge", "belongs_with": f"{whole}.1"})
     expect(200, f"/loans/{expect(201, '/loans', loan([number]))['id']}/return", {})
     shown = expect(201, "/exhibits", {"title": "Post", "numbers": [number]})
     expect(200, f"/exhibits/{shown['id']}/close", {})
