@@ -131,6 +131,28 @@ test "a part can belong with one that's away, but not with one that's gone, a gi
   })
 }
 
+test "a lid that's recorded while its teapot is split off has the teapot's condition, or is refused" {
+  with_server(() => {
+    gift = add_gift("Ada")
+    tea = add_object(gift, "Tea things", ["tray", "teapot"])
+    id = add_condition(gift, "no_disposal", ["{tea}.2"])
+    (lid, split) = simulate(
+      only: [],
+      () => tasks.all(
+        () => post_part(tea, "lid", "{tea}.2"),
+        () => scene.split_off(tea, ["{tea}.2"]),
+      ),
+    )
+
+    expect split.status() == 201
+    if lid.status() == 201 {
+      expect condition_ids("{tea}.3") == [id]
+    } else {
+      expect lid.text_at("code") == "other_object" and look_up("{tea}.3").status() == 404
+    }
+  })
+}
+
 test "a later condition on a teapot's old object misses a lid that was never in it" {
   with_server(() => {
     gift = add_gift("Ada")

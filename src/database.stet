@@ -298,5 +298,25 @@ pub Migrations is db.Schema {
                   and coverage.condition_id = missed.condition_id)))
         """,
     ),
+    // The part whose gift and conditions a found part took. It's null for a part that was recorded
+    // with its object, or by an older build.
+    db.step(
+      "add_part_companion",
+      """
+        alter table part add column companion_id bigint,
+          add constraint part_has_its_companions_donor
+            foreign key (gift, companion_id) references part (gift, id)
+        """,
+    ),
+    db_rules.on_insert(
+      "part_takes_its_companions_conditions",
+      "part",
+      """
+        new.companion_id is null or not exists (
+          select condition_id from coverage where part_id = new.companion_id
+          except
+          select condition_id from coverage where part_id = new.id)
+        """,
+    ),
   ]
 }

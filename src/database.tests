@@ -84,11 +84,11 @@ test "a former number can't be removed" {
 }
 
 // Adds part 99 to 2027.1.1 at this position, with only these conditions.
-fn add_part(position: Int, condition_ids: List<Int>) -> List<Statement> {
+fn add_part(position: Int, condition_ids: List<Int>, companion_id: Int? = none) -> List<Statement> {
   number = "2027.1.1.{position}"
   [
     "insert into catalog_number values ({number}, '2027.1.1', {position}, 'part')",
-    "insert into part (id, gift, name) values (99, '2027.1', 'lid')",
+    "insert into part (id, gift, name, companion_id) values (99, '2027.1', 'lid', {companion_id})",
     "insert into label (number, object, part_id) values ({number}, '2027.1.1', 99)",
     "insert into coverage select '2027.1', unnest({condition_ids}::bigint[]), 99",
   ]
@@ -141,6 +141,23 @@ test "a new part can't miss a condition that's on all that its object still has"
     _ = add_condition(gift, "no_exhibit", ["{box}.3"])
     expect_refusal("part_takes_its_objects_conditions", add_part(5, []))
     commit(add_part(5, [on_both]))
+  })
+}
+
+test "a found part can't have another donor than its companion, or miss one of its conditions" {
+  with_server(() => {
+    gift = add_gift("Ada")
+    tea = add_object(gift, "Tea things", ["tray", "teapot"])
+    _ = add_object(add_gift("Ben"), "Spoon")
+    id = add_condition(gift, "no_disposal", ["{tea}.2"], until: each(none, some("2027-02-28")))
+    expect_refusal("part_has_its_companions_donor", add_part(3, [], companion_id: 3))
+    expect_refusal("part_takes_its_companions_conditions", add_part(3, [], companion_id: 2))
+    commit(add_part(3, [id], companion_id: 2))
+
+    // The route says which part that is, so its parts are checked.
+    lid = scene.issued(scene.post_part(tea, "lid", "{tea}.2"))
+    companion = test_db.rows("select companion_id from part order by id offset 3 limit 1")
+    expect companion == [["2"]] and scene.condition_ids(lid) == [id]
   })
 }
 

@@ -118,8 +118,9 @@ fn add_parts(
 ) -> List<Number> {
   inherited = conditions.inherited(edit tx, gift, companion_id)
   ids = tx.execute_all<Int>("""
-    insert into {access.parts_to_record(volunteer)} (gift, name)
-    select {gift}, name from unnest({names}::text[]) with ordinality as given (name, position)
+    insert into {access.parts_to_record(volunteer)} (gift, name, companion_id)
+    select {gift}, name, {companion_id}::bigint
+    from unnest({names}::text[]) with ordinality as given (name, position)
     order by position returning id
     """)
   conditions.cover(volunteer, edit tx, gift, inherited, ids)

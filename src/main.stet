@@ -6,6 +6,8 @@
 // - A former number leads nowhere. A label can be retired, but not changed or deleted.
 // - A part loses its donor or a condition. Those rows can't be changed or deleted.
 // - A part misses a condition. The database checks each new part and each new condition for that.
+// - A found part has the wrong donor or conditions. intake.stet copies those of the part that it
+//   belongs with, and never guesses which that is. The database compares the two.
 // - A condition is broken, or things that stay together are parted. rules.stet is proved to refuse
 //   that, the claims below say that it's asked first, and the database checks each loan, exhibit,
 //   regrouping and disposal again.
