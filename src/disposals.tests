@@ -100,3 +100,16 @@ test "a proposal that's completed and withdrawn at once ends one way" {
     expect part_at("{doll}.1").status == if statuses[0] == 200 { "disposed" } else { "in_store" }
   })
 }
+
+test "a clock isn't disposed of until a curator confirms what its donor asked" {
+  with_server(() => {
+    gift = add_gift("Ada")
+    clock = add_object(gift, "Clock")
+    _ = add_condition(gift, "other", [gift])
+    expect propose([clock]).status() == 201
+
+    reply = curator().post("/disposals/1/complete", "")
+    expect reply.status() == 409 and reply.text_at("code") == "unconfirmed"
+    expect part_at("{clock}.1").status == "proposed_for_disposal"
+  })
+}
