@@ -29,6 +29,19 @@ const keeps_conditions: Literal = """
       end)
   """
 
+// Nothing is disposed of while an `other` condition that's in force on it hasn't been confirmed.
+// This is part of a migration too.
+const is_confirmed: Literal = """
+  new.state <> 'disposed' or not exists (
+    select 1 from condition
+    where condition.id in (
+        select coverage.condition_id
+        from held_part join coverage on coverage.part_id = held_part.part_id
+        where held_part.hold_id = new.id)
+      and (condition.until is null or condition.until >= coalesce(new.closed_on, new.opened_on))
+      and condition.kind = 'other' and not coalesce(condition.id = any(new.confirmed), false))
+  """
+
 pub type Migrations {}
 
 // At startup the server runs any of these that it hasn't run before. To change a table, add a step
@@ -318,5 +331,13 @@ pub Migrations is db.Schema {
           select condition_id from coverage where part_id = new.id)
         """,
     ),
+    // The conditions that a curator confirmed to complete a disposal. A hold's row is only updated
+    // once, so they're kept for good.
+    db.step(
+      "add_hold_confirmed",
+      "alter table hold add column confirmed bigint[] not null default array[]::bigint[]",
+    ),
+    db_rules.on_insert("new_disposal_is_confirmed", "hold", is_confirmed),
+    db_rules.on_update("completed_disposal_is_confirmed", "hold", is_confirmed),
   ]
 }

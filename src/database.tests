@@ -219,6 +219,29 @@ test "a disposal can't be completed against a later condition" {
   })
 }
 
+fn complete(day: Str, confirmed: List<Int>) -> List<Statement> {
+  [
+    "update hold set state = 'disposed', closed_on = {day}::text::date, confirmed = {confirmed}::bigint[]",
+  ]
+}
+
+test "nothing is disposed of until each `other` condition in force on it is confirmed" {
+  with_server(() => {
+    gift = add_gift("Ada")
+    box = add_object(gift, "Box", ["clock", "key", "vase"])
+    on_gift = add_condition(gift, "other", [gift])
+    _ = propose(["{box}.1", "{box}.2"])
+    on_key = add_condition(gift, "other", ["{box}.2"], until: "2027-03-01")
+    _ = (add_condition(gift, "other", ["{box}.3"]), add_condition(gift, "no_loan", [gift]))
+    expect_refusal("completed_disposal_is_confirmed", complete("2027-03-01", [on_gift]))
+    expect_refusal("completed_disposal_is_confirmed", complete("2027-03-02", [on_key]))
+    expect_refusal("new_disposal_is_confirmed", hold_part("disposed", part_id: 3))
+
+    commit(each(complete("2027-03-01", [on_gift, on_key]), complete("2027-03-02", [on_gift])))
+    expect_refusal("hold_closes_once", ["update hold set confirmed = array[1, 2, 3]"])
+  })
+}
+
 test "a held part can't be promised again, freed or regrouped" {
   with_server(() => {
     pair = add_object(add_gift("Ada"), "Pair", ["cup", "saucer"])
