@@ -10,9 +10,6 @@
   only ties their loans and disposals. A donor can forbid regrouping with a condition of its own.
 - **Should a new token for account 1 end ADMIN_TOKEN?** For now it doesn't, and only changing the
   setting does. Otherwise one lost reply could leave the museum with no curator who can sign in.
-- **Should an `other` condition stop a disposal until a curator confirms it?** For now it doesn't,
-  and the replies to a proposal and its completion don't mention it. So "offer it back to my family
-  first" is only seen by someone who looks the number up.
 - **Should recording a condition warn of anything?** For now it doesn't, even if the thing is
   already on loan against it, or its `until` has passed, as with 2007 typed for 2070.
 - **Should `until` be the museum's own day?** For now it's UTC's, so in California a ban ends in the
@@ -34,6 +31,7 @@
 8. A token that has been replaced does nothing more, even by a request that was still arriving.
 9. A found part has the donor and every condition of the part that it belongs with, as they are
    when it's recorded.
+10. Nothing is disposed of until a curator has confirmed each `other` condition in force on it.
 
 ## Other rules
 - Nobody sees anything without an account, since a donor may be anonymous in the credit line.
@@ -60,9 +58,12 @@
 - A loan or an exhibit begins when it's recorded, and ends for all of its parts at once. An overdue
   loan is still a loan. Nothing can be booked ahead.
 - A 409's `code` is the first of these that applies: `closed`, `other_gift`, `mixed_set`,
-  `empty_number`, `other_object`, `one_object`, `blocked`, `whole_object`, `unclear_conditions`.
-  The `details` of `empty_number` are those numbers. Those of `blocked` have the statuses first, and
-  then the conditions in the order that they were recorded.
+  `empty_number`, `other_object`, `one_object`, `blocked`, `whole_object`, `unclear_conditions`,
+  `unconfirmed`. The `details` of `empty_number` are those numbers. Those of `blocked` have the
+  statuses first, and then the conditions in the order that they were recorded.
 - A disposal is checked again when it's completed.
+- `to_confirm`, `confirmed` and the `details` of `unconfirmed` are in the order that the conditions
+  were recorded. A list of disposals shows `confirmed`, but not `to_confirm`.
+- `confirmed` is empty for a disposal that isn't complete, or was completed before confirming began.
 - A loan, an exhibit or a disposal lists the numbers that its parts had at the time.
 - The list of objects leaves out those that regrouping has emptied, and keeps those disposed of.

@@ -1,6 +1,8 @@
 // Finds the parts that a request names, and asks the rules whether they may be acted on.
 import error
 import json { Json }
+import sql { Row }
+import time { Date }
 import server/db { Tx }
 import ./access
 import ./fields
@@ -80,4 +82,31 @@ fn obstacles(edit tx: Tx, refusal: Refusal) -> List<Obstacle> {
   }
 
   found
+}
+
+// An `other` condition. Only a person can tell whether it has been kept.
+pub data ToConfirm is Json, Row { id: Int, wording: Text }
+
+// Returns those that are in force on `day` on any of a hold's parts, in the order recorded.
+pub fn find_to_confirm(edit tx: Tx, hold_id: Int, day: Date) -> List<ToConfirm> {
+  tx.all<ToConfirm>("""
+    select id, wording from {access.conditions()}
+    where kind = 'other' and (until is null or until >= {day}) and id in (
+      select condition_id from {access.coverage()} join {access.held_parts()} using (part_id)
+      where hold_id = {hold_id})
+    order by id
+    """)
+}
+
+// Returns the ids that a disposal needs on `day`. Fails with 409 unless `confirmed` has them all.
+pub fn check_confirmed(edit tx: Tx, hold_id: Int, day: Date, confirmed: [Int]) -> List<Int> {
+  needed = find_to_confirm(edit tx, hold_id, day).map(condition => condition.id)
+  given = Set.of(confirmed)
+  missing = needed.filter(id => not given.has(id))
+  if not missing.is_empty() {
+    problem = error.conflict("give confirmed, with each id in to_confirm", code: "unconfirmed")
+    fail replies.with_details(problem, missing)
+  }
+
+  needed
 }

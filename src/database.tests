@@ -219,7 +219,7 @@ test "a disposal can't be completed against a later condition" {
   })
 }
 
-fn complete(day: Str, confirmed: List<Int>) -> List<Statement> {
+fn mark_disposed(day: Str, confirmed: List<Int>) -> List<Statement> {
   [
     "update hold set state = 'disposed', closed_on = {day}::text::date, confirmed = {confirmed}::bigint[]",
   ]
@@ -233,11 +233,13 @@ test "nothing is disposed of until each `other` condition in force on it is conf
     _ = propose(["{box}.1", "{box}.2"])
     on_key = add_condition(gift, "other", ["{box}.2"], until: "2027-03-01")
     _ = (add_condition(gift, "other", ["{box}.3"]), add_condition(gift, "no_loan", [gift]))
-    expect_refusal("completed_disposal_is_confirmed", complete("2027-03-01", [on_gift]))
-    expect_refusal("completed_disposal_is_confirmed", complete("2027-03-02", [on_key]))
+    expect_refusal("completed_disposal_is_confirmed", mark_disposed("2027-03-01", [on_gift]))
+    expect_refusal("completed_disposal_is_confirmed", mark_disposed("2027-03-02", [on_key]))
     expect_refusal("new_disposal_is_confirmed", hold_part("disposed", part_id: 3))
 
-    commit(each(complete("2027-03-01", [on_gift, on_key]), complete("2027-03-02", [on_gift])))
+    commit(
+      each(mark_disposed("2027-03-01", [on_gift, on_key]), mark_disposed("2027-03-02", [on_gift]))
+    )
     expect_refusal("hold_closes_once", ["update hold set confirmed = array[1, 2, 3]"])
   })
 }
@@ -287,5 +289,25 @@ test "a register that an older build saved keeps its conditions through the migr
     expect scene.obstacles(scene.make_set([lid, "2027.1.1.2"]))
       == ["no_regrouping 2027.1.2.1 {lid}"]
     expect lend(["2027.1"]).status() == 201
+  })
+}
+
+// Under an `other` condition, that pair's cup was disposed of and its saucer was proposed.
+const older_disposals: Sql = """
+  insert into condition (gift, kind, wording, is_on_whole_gift)
+    values ('2027.1', 'other', 'Ask my family', true);
+  insert into coverage values ('2027.1', 2, 1), ('2027.1', 2, 2);
+  insert into hold (state, opened_on, closed_on)
+    values ('disposed', '2027-02-02', '2027-02-03'), ('proposed_for_disposal', '2027-02-04', null);
+  insert into held_part (hold_id, part_id, number) values (1, 1, '2027.1.1.1'), (2, 2, '2027.1.2.1');
+  insert into disposal values (1, 'Cracked'), (2, 'Chipped')
+  """
+
+test "an older build's disposal has confirmed nothing, and its proposal needs confirming" {
+  test_db.run(program.main, Migrations.steps[..30], inserts: [older_rows, older_disposals], () => {
+    completed = scene.curator().get("/disposals/1")
+    expect completed.json_at("confirmed") == "[]" and completed.json_at("to_confirm") == "[]"
+    expect scene.post_completion(2).text_at("code") == "unconfirmed"
+    expect scene.post_completion(2, [2]).json_at("confirmed") == "[2]"
   })
 }

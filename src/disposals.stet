@@ -1,6 +1,7 @@
 // The curator proposes a disposal, and later completes or withdraws it. The rows of what's disposed
 // of stay in the register.
 import error
+import format
 import json { Json }
 import sql { Row }
 import time { Date }
@@ -8,7 +9,7 @@ import server/db { Page, Tx }
 import server/http { Created }
 import server/verbs { Verbs }
 import ./access { Curator, Volunteer }
-import ./clearance
+import ./clearance { ToConfirm }
 import ./fields { Paging, Wording }
 import ./holds { Filter, State, WithParts }
 import ./numbers { NumberList }
@@ -32,20 +33,28 @@ data Disposal is Json, Row {
   state: State,
   opened_on: Date,
   closed_on: Date?,
+  confirmed: List<Int>,  // The conditions that its completion needed confirmed.
 }
+
+// A disposal as it's shown singly.
+data InFull is Json { disposal: format.Flat<Disposal>, to_confirm: List<ToConfirm> }
 
 fn all_disposals() -> sql.Rows<Disposal> {
   "select * from {access.disposals()} join {access.holds()} using (id)"
 }
 
-fn find(edit tx: Tx, id: Int) -> WithParts<Disposal>? {
+fn find(edit tx: Tx, id: Int) -> WithParts<InFull>? {
   disposal = try tx.find<Disposal>(all_disposals(), id)
-  holds.with_parts(edit tx, id, disposal)
+  to_confirm: List<ToConfirm> = if disposal.state is :proposed_for_disposal {
+    clearance.find_to_confirm(edit tx, id, fields.today())
+  } else {
+    []
+  }
+
+  holds.with_parts(edit tx, id, InFull { disposal: format.Flat(disposal), to_confirm })
 }
 
-fn show(_: Volunteer, edit tx: Tx, id: Int) -> WithParts<Disposal> {
-  error.found(find(edit tx, id))
-}
+fn show(_: Volunteer, edit tx: Tx, id: Int) -> WithParts<InFull> { error.found(find(edit tx, id)) }
 
 fn list(_: Volunteer, edit tx: Tx, filter: Filter, paging: Paging) -> Page<Disposal> {
   var rows = all_disposals()
@@ -65,9 +74,19 @@ fn open_proposal(curator: Curator, edit tx: Tx, new: Proposal) -> Saved<Int> {
   saved(id)
 }
 
-fn complete(curator: Curator, edit tx: Tx, id: Int) -> Saved<Int> {
+data Completion is Json { confirmed: List<Int> = [] }
+
+// The body may be left out.
+fn complete(
+  curator: Curator,
+  edit tx: Tx,
+  id: Int,
+  body: http.Body,
+  completion: http.Later<Completion>,
+) -> Saved<Int> {
+  confirmed: List<Int> = if body.bytes.is_empty() { [] } else { completion.read().confirmed }
   _ = error.found(tx.find<Disposal>(all_disposals(), id))
-  holds.complete_disposal(curator, edit tx, id)
+  holds.complete_disposal(curator, edit tx, id, confirmed)
   saved(id)
 }
 

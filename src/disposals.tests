@@ -1,9 +1,9 @@
 import keys
 import tasks
-import server/scenarios
+import server/scenarios { Reply }
 import ./scene {
   add_condition, add_gift, add_object, curator, dispose_of, exhibit, issued, lend, look_up,
-  obstacles, part_at, propose, with_server,
+  obstacles, part_at, post_completion, propose, with_server,
 }
 
 with scenarios, Keys, keys.KeyChecks = scene.fake_keys()
@@ -101,15 +101,101 @@ test "a proposal that's completed and withdrawn at once ends one way" {
   })
 }
 
+// Returns the ids that a completion lacked.
+fn unconfirmed(reply: Reply) -> Text {
+  expect reply.status() == 409 and reply.text_at("code") == "unconfirmed"
+  reply.json_at("details")
+}
+
+// Returns a disposal's state, what it has to confirm, and what it has confirmed.
+fn standing(reply: Reply) -> Text {
+  "{reply.text_at("state")} {reply.json_at("to_confirm")} {reply.json_at("confirmed")}"
+}
+
+const family_first: Str = `{"id":1,"wording":"Offer it back to my family first"}`
+
+// Its one condition is `family_first`.
+fn add_worded_gift() -> Text {
+  body = """
+    \{"donor": "Cy", "credit_line": "Gift of Cy", "received_on": "2026-05-01",
+     "conditions": [\{"kind": "other", "wording": "Offer it back to my family first"}]}
+    """
+
+  issued(curator().post("/gifts", body))
+}
+
 test "a clock isn't disposed of until a curator confirms what its donor asked" {
   with_server(() => {
-    gift = add_gift("Ada")
+    gift = add_worded_gift()
     clock = add_object(gift, "Clock")
-    _ = add_condition(gift, "other", [gift])
-    expect propose([clock]).status() == 201
-
-    reply = curator().post("/disposals/1/complete", "")
-    expect reply.status() == 409 and reply.text_at("code") == "unconfirmed"
+    expect standing(propose([clock])) == "proposed_for_disposal [{family_first}] []"
+    expect unconfirmed(post_completion(1)) == "[1]"
     expect part_at("{clock}.1").status == "proposed_for_disposal"
+
+    later = add_condition(gift, "other", [clock])
+    ended = add_condition(gift, "other", [clock], until: "2026-06-01")
+    expect curator().get("/disposals/1").json_at("to_confirm")
+      == "[{family_first},\{\"id\":{later},\"wording\":\"As the deed says\"}]"
+    expect unconfirmed(post_completion(1, [1])) == "[{later}]"
+    expect standing(post_completion(1, [ended, later, 1])) == "disposed [] [1,{later}]"
+    expect standing(curator().get("/disposals/1")) == "disposed [] [1,{later}]"
+
+    // Nothing that's recorded afterwards changes that.
+    _ = add_condition(gift, "other", [gift])
+    expect standing(curator().get("/disposals/1")) == "disposed [] [1,{later}]"
+    expect curator().get("/disposals").json_at("items.0.confirmed") == "[1,{later}]"
+  })
+}
+
+test "confirming lifts no ban, and only a disposal needs it" {
+  with_server(() => {
+    gift = add_worded_gift()
+    vase = add_object(gift, "Vase")
+    expect propose([vase]).status() == 201
+    ban = add_condition(gift, "no_disposal", [vase])
+    expect obstacles(post_completion(1)) == ["no_disposal {vase}.1"]
+    expect obstacles(post_completion(1, [1, ban])) == ["no_disposal {vase}.1"]
+    expect standing(curator().post("/disposals/1/withdraw", "")) == "withdrawn [] []"
+    expect post_completion(1).text_at("code") == "closed"
+    expect lend([vase]).status() == 201
+  })
+}
+
+test "a completion whose body can't be read isn't taken for one without a body" {
+  with_server(() => {
+    _ = propose([add_object(add_gift("Ada"), "Doll")])
+    for body in [`{"confirmed":"all"}`, `{"confirm":[1]}`, `{"confirmed":[1`] {
+      expect curator().post("/disposals/1/complete", body).status() == 400
+    }
+
+    expect standing(post_completion(1, [7, -1, 7])) == "disposed [] []"
+  })
+}
+
+test "a completion that's retried after a refusal or a lost reply is confirmed once" {
+  with_server(() => {
+    _ = propose([add_object(add_worded_gift(), "Clock")])
+    client = curator().with_header("idempotency-key", "k")
+    expect unconfirmed(client.post("/disposals/1/complete", "")) == "[1]"
+    body = `{"confirmed":[1]}`
+    _ = simulate(only: [:lost_reply], () => client.post("/disposals/1/complete", body))
+    expect standing(client.post("/disposals/1/complete", body)) == "disposed [] [1]"
+  })
+}
+
+test "a condition that's recorded during a completion either stops it or comes after it" {
+  with_server(() => {
+    gift = add_worded_gift()
+    _ = propose([add_object(gift, "Clock")])
+    (reply, id) = simulate(
+      only: [],
+      () => tasks.all(() => post_completion(1, [1]), () => add_condition(gift, "other", [gift])),
+    )
+
+    if reply.status() == 200 {
+      expect standing(reply) == "disposed [] [1]"
+    } else {
+      expect unconfirmed(reply) == "[{id}]" and part_at("{gift}.1.1").status != "disposed"
+    }
   })
 }

@@ -53,19 +53,20 @@ data HeldPart is Row { hold_id: Int, part_id: Int, number: Number }
 // Frees all of a hold's parts. Fails with 409 unless its state is `from`.
 pub fn release(curator: Curator, edit tx: Tx, id: Int, from: State, to: State) {
   must_be(edit tx, id, from)
-  close(curator, edit tx, id, to, fields.today())
+  close(curator, edit tx, id, to, fields.today(), confirmed: [])
   tx.execute(
     "update {access.held_parts_to_manage(curator)} set is_active = false where hold_id = {id}"
   )
 }
 
 // This asks the rules again, since a condition or a part may have been recorded after the proposal.
-pub fn complete_disposal(curator: Curator, edit tx: Tx, id: Int) {
+pub fn complete_disposal(curator: Curator, edit tx: Tx, id: Int, confirmed: [Int]) {
   must_be(edit tx, id, :proposed_for_disposal)
   part_ids = tx.all<Int>("select part_id from {access.held_parts()} where hold_id = {id}")
   parts = clearance.load(edit tx, part_ids)
   cleared = clearance.check_action(edit tx, :complete_disposal, parts)
-  close(curator, edit tx, id, :disposed, cleared.day)
+  needed = clearance.check_confirmed(edit tx, id, cleared.day, confirmed)
+  close(curator, edit tx, id, :disposed, cleared.day, needed)
 }
 
 fn must_be(edit tx: Tx, id: Int, state: State) {
@@ -74,10 +75,11 @@ fn must_be(edit tx: Tx, id: Int, state: State) {
   }
 }
 
-fn close(curator: Curator, edit tx: Tx, id: Int, state: State, day: Date) {
-  tx.must_change(
-    "update {access.holds_to_manage(curator)} set state = {state}, closed_on = {day} where id = {id}"
-  )
+fn close(curator: Curator, edit tx: Tx, id: Int, state: State, day: Date, confirmed: [Int]) {
+  tx.must_change("""
+    update {access.holds_to_manage(curator)}
+    set state = {state}, closed_on = {day}, confirmed = {confirmed}::bigint[] where id = {id}
+    """)
 }
 
 // A loan, an exhibit or a disposal, with the numbers that its parts had at the time.

@@ -11,6 +11,8 @@
 // - A condition is broken, or things that stay together are parted. rules.stet is proved to refuse
 //   that, the claims below say that it's asked first, and the database checks each loan, exhibit,
 //   regrouping and disposal again.
+// - Something is disposed of before a curator has confirmed its `other` conditions. clearance.stet
+//   refuses that, and the database checks what was confirmed against the conditions.
 // - A part is promised twice. rules.stet refuses that, and so does a unique index.
 // - A volunteer does a curator's job. access.stet only lets a Curator write those tables, and
 //   `add_routes` is proved to keep every write but intake for curators.
@@ -50,7 +52,7 @@ claim before labels.move(_, _, cleared, _) inside db.change {
 }
 
 // A disposal is only completed once the rules have been asked again.
-claim before holds.close(_, _, _, state, _) inside db.change {
+claim before holds.close(_, _, _, state, _, _) inside db.change {
   state is not :disposed
     or any clearance.check_action(_, _, _) returned found { found.action is :complete_disposal }
 }

@@ -22,6 +22,9 @@ type Later = tonight | early_tomorrow
 // What a volunteer says that a found part belongs with.
 type Hint = unsaid | picked_thing | any_number(Pick)
 
+// What a curator confirms, of all the conditions that have been recorded.
+type Confirms = nothing | everything | all_but(Pick)
+
 type Step =
   | record_object(Bool)
   | record_part(Pick, Hint)
@@ -30,7 +33,7 @@ type Step =
   | exhibit(Picks)
   | propose(Picks)
   | release(Pick)
-  | complete(Pick)
+  | complete(Pick, Confirms)
   | split(Picks)
   | form_set(Picks)
   | wait_until(Later)
@@ -49,7 +52,7 @@ data Thing {
 }
 
 data Promise { id: Int, wish: Wish, whole_gift: Text?, last_day: Int? }
-data Hold { id: Int, path: Text, release_by: Text }
+data Hold { id: Int, path: Text, release_by: Text, confirmed: List<Int> = [] }
 
 data Model {
   issued: List<Text> = [],
@@ -252,17 +255,59 @@ fn Model.hold(edit self, reply: Reply, numbers: [Text], ban: Wish) {
   for index in chosen {
     @things[index] = Thing { ..@things[index], status, hold: id }
   }
+
+  @expect_same_lists(reply, id)
 }
 
-fn Model.end_hold(edit self, pick: Pick, completes: Bool) {
+// The `other` conditions that are in force on what a hold proposes to dispose of.
+fn Model.to_confirm(self, hold_id: Int) -> List<Int> {
+  proposed =
+    @things.filter(thing => thing.hold == some(hold_id) and thing.status == "proposed_for_disposal")
+  @promises
+    .filter(promise => promise.wish is :other and (promise.last_day else @today) >= @today)
+    .map(promise => promise.id)
+    .filter(id => proposed.any(thing => thing.conditions.has(id)))
+}
+
+data ShownWording is Json { id: Int, wording: Text }
+
+// If `reply` shows a disposal, this checks what it has to confirm and what it has confirmed.
+fn Model.expect_same_lists(self, reply: Reply, hold_id: Int) {
+  hold = @holds.first_where(hold => hold.path == "/disposals/{hold_id}") else return
+  to_confirm = @to_confirm(hold_id).map(id => ShownWording { id, wording: "As the deed says" })
+  expect reply.json_at("to_confirm") == json.encode(to_confirm)
+  expect reply.json_at("confirmed") == json.encode(hold.confirmed)
+}
+
+fn Model.confirmed(self, confirms: Confirms) -> List<Int>? {
+  newest_first = @promises.map(promise => promise.id).reversed()
+  match confirms {
+    :nothing => none
+    :everything => newest_first
+    :all_but(pick) => newest_first.filter(id => id != newest_first[pick % newest_first.size])
+  }
+}
+
+// This completes a disposal if there's a `confirms`, and otherwise releases any hold.
+fn Model.end_hold(edit self, pick: Pick, confirms: Confirms?) {
+  completes = confirms is not none
   holds = @holds.filter(hold => not completes or hold.release_by == "withdraw")
   if holds.is_empty() { return }
   hold = holds[pick % holds.size]
   held = @matching(thing => thing.is_here() and thing.hold == some(hold.id))
     .sorted_by(index => @age(index))
-  reply = curator().post("{hold.path}/{if completes { "complete" } else { hold.release_by }}", "")
+  given = @confirmed(confirms else :nothing)
+  reply = if completes {
+    scene.post_completion(hold.id, given)
+  } else {
+    curator().post("{hold.path}/{hold.release_by}", "")
+  }
+
   if held.is_empty() { return expect_conflict(reply, "closed") }
-  if completes and @is_blocked(reply, held, "proposed_for_disposal", :no_disposal) { return }
+  if completes {
+    if @is_blocked(reply, held, "proposed_for_disposal", :no_disposal) { return }
+    if not @confirm(reply, hold.id, given else []) { return }
+  }
 
   expect reply.status() == 200 and reply.text_at("closed_on") == date_of(@today)
   status = if completes { "disposed" } else { "in_store" }
@@ -270,6 +315,23 @@ fn Model.end_hold(edit self, pick: Pick, completes: Bool) {
     @things[index].status = status
     if not completes { @things[index].hold = none }
   }
+
+  @expect_same_lists(reply, hold.id)
+}
+
+// Returns whether `given` has all that a disposal needs. If not, it expects `reply` to say so.
+fn Model.confirm(edit self, reply: Reply, hold_id: Int, given: [Int]) -> Bool {
+  needed = @to_confirm(hold_id)
+  missing = needed.filter(id => not given.has(id))
+  if not missing.is_empty() {
+    expect_conflict(reply, "unconfirmed")
+    expect reply.json_at("details") == json.encode(missing)
+    return false
+  }
+
+  edit hold = @holds.first_where(hold => hold.id == hold_id) else panic("it was proposed")
+  hold.confirmed = needed
+  true
 }
 
 fn Model.regroup(edit self, numbers: List<Text>, is_split: Bool) {
@@ -303,8 +365,8 @@ fn Model.apply(edit self, step: Step) {
     :lend(picks) => @hold(scene.lend(@picked(picks)), @picked(picks), :no_loan)
     :exhibit(picks) => @hold(scene.exhibit(@picked(picks)), @picked(picks), :no_exhibit)
     :propose(picks) => @hold(scene.propose(@picked(picks)), @picked(picks), :no_disposal)
-    :release(pick) => @end_hold(pick, completes: false)
-    :complete(pick) => @end_hold(pick, completes: true)
+    :release(pick) => @end_hold(pick, confirms: none)
+    :complete(pick, confirms) => @end_hold(pick, confirms)
     :split(picks) => @regroup(@picked(picks), is_split: true)
     :form_set(picks) => @regroup(@picked(picks), is_split: false)
     :wait_until(later) => @wait_until(later)
@@ -354,6 +416,7 @@ fn Model.expect_same_register(self) {
     @expect_same_objects(entry, found)
   }
 
+  for hold in @holds { @expect_same_lists(curator().get(hold.path), hold.id) }
   for thing in @things {
     shown = part_at(thing.numbers[0])
     expect shown.former_numbers + [shown.number] == thing.numbers
@@ -386,13 +449,14 @@ test "they agree on each action under each condition, on its last day and the ne
     :lend(left),
     :exhibit(left),
     :propose(left),
-    :complete(0),
+    :complete(0, :nothing),
+    :complete(0, :everything),
     :split(left),
     :form_set(Picks { first: 3, second: 5 }),
   ]
 
-  action = actions[each(0..6)]
-  var steps: List<Step> = if action is :complete(_) { [:propose(left)] } else { [] }
+  action = actions[each(0..actions.size)]
+  var steps: List<Step> = if action is :complete(_, _) { [:propose(left)] } else { [] }
   steps.push(:condition(each(Wish.all), pair, :today))
   steps.extend([:wait_until(:tonight), action, :wait_until(:early_tomorrow), action])
   run_history(steps)
@@ -408,4 +472,18 @@ test "they agree on a part that's found beside one with a condition, however the
   if each(false, true) { steps.push(:form_set(Picks { first: 3, second: 9 })) }
   steps.extend([:record_part(0, :unsaid), :record_part(0, :picked_thing)])
   run_history(steps)
+}
+
+test "they agree on what's to be confirmed, whichever of a disposal's parts a condition is on" {
+  set_time_limit(5m)
+
+  // Part 3 is Ada's and part 6 is Ben's. Part 4 stays, and number 0 is Ada's whole gift.
+  run_history([
+    :condition(:other, Picks { first: each(0, 3, 4), second: none }, :for_good),
+    :propose(Picks { first: 6, second: 3 }),
+    :condition(:other, Picks { first: 6, second: none }, each(:yesterday, :today)),
+    :complete(0, :nothing),
+    :complete(0, :all_but(0)),
+    :complete(0, :everything),
+  ])
 }

@@ -4,7 +4,7 @@ import sql { Row }
 import time { Date }
 import ./numbers { Number }
 
-// What a donor asks for. An `other` condition is shown with its parts, for people to keep.
+// What a donor asks for. An `other` condition is for people to keep, so it bans nothing here.
 pub type Kind = keep_together | no_loan | no_exhibit | no_regrouping | no_disposal | other
 pub Kind is Json
 pub Kind is Row

@@ -109,6 +109,12 @@ pub fn propose(numbers: List<Text>) -> Reply {
   curator().post("/disposals", json.object().put("reason", "Moth").put("numbers", numbers).finish())
 }
 
+// With no `confirmed`, this sends no body.
+pub fn post_completion(id: Int, confirmed: List<Int>? = none) -> Reply {
+  body = confirmed.map(ids => json.object().put("confirmed", ids).finish()) else ""
+  curator().post("/disposals/{id}/complete", body)
+}
+
 pub fn dispose_of(numbers: List<Text>) {
   id = propose(numbers).int_at("id")
   expect curator().post("/disposals/{id}/complete", "").text_at("state") == "disposed"

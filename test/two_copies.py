@@ -103,9 +103,14 @@ def large_gift():
     expect(200, f"/loans/{expect(201, '/loans', loan([number]))['id']}/return", {})
     shown = expect(201, "/exhibits", {"title": "Post", "numbers": [number]})
     expect(200, f"/exhibits/{shown['id']}/close", {})
-    for ending in ["withdraw", "complete"]:
-        proposal = expect(201, "/disposals", {"reason": "Damp", "numbers": [number]})
-        expect(200, f"/disposals/{proposal['id']}/{ending}", {})
+    proposal = {"reason": "Damp", "numbers": [number]}
+    expect(200, f"/disposals/{expect(201, '/disposals', proposal)['id']}/withdraw", {})
+    disposal = f"/disposals/{expect(201, '/disposals', proposal)['id']}"
+    needed = [condition["id"] for condition in expect(200, disposal)["to_confirm"]]
+    assert len(needed) == 11 and expect(409, f"{disposal}/complete", {})["details"] == needed
+    # This many ids nearly fill a body.
+    completed = expect(200, f"{disposal}/complete", {"confirmed": list(range(380_000))})
+    assert completed["confirmed"] == needed
 
     assert len(expect(200, f"/numbers/{number}")["leads_to"]) == 10_001
     assert expect(200, f"/numbers/{album['leads_to'][0]}")["gifts"][0]["donor"] == "Ada"
