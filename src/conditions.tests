@@ -179,3 +179,26 @@ test "a condition covers an object and a part that are recorded at the same time
     for part in ["2027.1.1.1", "2027.1.1.2", "2027.1.2.1"] { expect condition_ids(part).size == 1 }
   })
 }
+
+test "a ban whose year is mistyped as 2007 is refused, and uses up no number" {
+  with_server(() => {
+    for donor in ["Ada", "Ben", "Cy"] { _ = add_gift(donor, "2026-05-01") }
+    reply = curator().post(
+      "/gifts",
+      """
+        \{"donor": "Di", "credit_line": "Gift of Di", "received_on": "2026-05-01", "conditions": [
+          \{"kind": "no_loan", "wording": "Not to leave town"},
+          \{"kind": "no_disposal", "wording": "Keep it for 44 years", "until": "2007-01-01"}]}
+        """,
+    )
+
+    expect reply.status() == 400 and reply.text_at("code") == "past_date"
+    expect add_gift("Di", "2026-05-01") == "2026.4"
+
+    early = scene.post_condition("2026.4", "no_disposal", ["2026.4"], until: "2026-04-30")
+    expect early.status() == 400 and early.text_at("code") == "past_date"
+    expect look_up("2026.4").int_at("conditions.size") == 0
+    expect scene.post_condition("2026.4", "no_disposal", ["2026.4"], until: "2026-05-01").status()
+      == 201
+  })
+}
