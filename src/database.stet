@@ -339,5 +339,10 @@ pub Migrations is db.Schema {
     ),
     db_rules.on_insert("new_disposal_is_confirmed", "hold", is_confirmed),
     db_rules.on_update("completed_disposal_is_confirmed", "hold", is_confirmed),
+    db_rules.on_insert(
+      "until_is_not_before_the_gift",
+      "condition",
+      "new.until is null or new.until >= (select received_on from gift where number = new.gift)",
+    ),
   ]
 }

@@ -161,6 +161,23 @@ test "a found part can't have another donor than its companion, or miss one of i
   })
 }
 
+fn condition_until(day: Str) -> List<Statement> {
+  [
+    """
+      insert into condition (gift, kind, wording, until, is_on_whole_gift)
+      values ('2027.1', 'no_loan', 'Not to leave town', {day}::text::date, true)
+      """,
+  ]
+}
+
+test "a new condition can't end before its own gift was received" {
+  with_server(() => {
+    _ = (add_gift("Ada", "2027-02-01"), add_gift("Ben", "1998-12-31"))
+    expect_refusal("until_is_not_before_the_gift", condition_until("2027-01-31"))
+    commit(condition_until("2027-02-01"))
+  })
+}
+
 test "a hold can't break a donor's condition" {
   with_server(() => {
     gift = add_gift("Ada")
@@ -309,5 +326,19 @@ test "an older build's disposal has confirmed nothing, and its proposal needs co
     expect completed.json_at("confirmed") == "[]" and completed.json_at("to_confirm") == "[]"
     expect scene.post_completion(2).text_at("code") == "unconfirmed"
     expect scene.post_completion(2, [2]).json_at("confirmed") == "[2]"
+  })
+}
+
+const older_slip: Sql = """
+  insert into condition (gift, kind, wording, until, is_on_whole_gift)
+    values ('2027.1', 'no_loan', 'Not to leave town', '2007-01-01', true);
+  insert into coverage values ('2027.1', 2, 1), ('2027.1', 2, 2)
+  """
+
+test "an older condition that ended before its gift came stays, and a found part takes it on" {
+  test_db.run(program.main, Migrations.steps[..30], inserts: [older_rows, older_slip], () => {
+    lid = scene.issued(scene.post_part("2027.1.1", "lid"))
+    expect scene.condition_ids(lid) == [1, 2]
+    expect scene.look_up(lid).text_at("conditions.1.until") == "2007-01-01"
   })
 }
