@@ -10,8 +10,6 @@
   only ties their loans and disposals. A donor can forbid regrouping with a condition of its own.
 - **Should a new token for account 1 end ADMIN_TOKEN?** For now it doesn't, and only changing the
   setting does. Otherwise one lost reply could leave the museum with no curator who can sign in.
-- **Should recording a condition warn of anything?** For now it doesn't, even if the thing is
-  already on loan against it, or its `until` has passed, as with 2007 typed for 2070.
 - **Should `until` be the museum's own day?** For now it's UTC's, so in California a ban ends in the
   afternoon of its last day. A setting for the time zone would mend that.
 - **Should an object's number in `numbers` include parts that have left it?** For now it doesn't, so
@@ -39,14 +37,15 @@
   counts as having come first.
 - Days are those of UTC. `received_on` may be up to a day ahead and `due_on` a day behind, for a
   museum in another time zone. A year has four digits.
-- A condition holds through its `until` day, or for good if it has none.
+- A condition holds through its `until` day, or for good if it has none. One that an older build
+  saved with an `until` before its gift's `received_on` stays as it is.
 - A condition covers only its own gift. The gift's number covers all of it, including what's
   recorded later. An object's number covers every part that has ever been in that object.
 - A part that's added to an object starts in store, even if the others are away.
 - A part can't be added to an object that has nothing left in it. That gets `empty_number`, or
   `other_object` if it has a `belongs_with`.
 - A condition is recorded even if the thing is already on loan or on show. It governs what's done
-  from then on.
+  from then on, and gives no warning.
 - In `numbers`, a part's former number means that part. A gift's or an object's number means what's
   still in it and not disposed of, and is refused if that's nothing.
 - One part may be lent, exhibited or disposed of without the rest of its object, unless a condition

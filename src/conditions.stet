@@ -40,7 +40,10 @@ fn record_condition(
   gift: Number,
   new: NewCondition,
 ) -> Saved<Int> {
-  numbers.must_exist(edit tx, gift, :gift)
+  received_on =
+    error.found(tx.one<Date>("select received_on from {access.gifts()} where number = {gift}"))
+  check_until(new.until, received_on)
+
   levels = numbers.levels_of(edit tx, new.covers)
   part_ids = Set.of(labels.links(edit tx, new.covers).map(link => link.part_id))
   stranger = tx.one<Int>(
@@ -55,6 +58,13 @@ fn record_condition(
   id = insert(volunteer, edit tx, gift, terms, new.covers)
   cover(volunteer, edit tx, gift, [id], part_ids.keys())
   saved(id)
+}
+
+// A last day that has passed may be from an old deed. One from before the gift came is a slip.
+pub fn check_until(until: Day?, received_on: Date) {
+  if until is some(last_day) {
+    error.check(last_day >= received_on, "until is before the gift was received", code: "past_date")
+  }
 }
 
 fn new_condition(_: Volunteer, edit tx: Tx, id: Int) -> Created<Condition>? {

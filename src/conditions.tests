@@ -180,6 +180,25 @@ test "a condition covers an object and a part that are recorded at the same time
   })
 }
 
+test "a gift may come with a condition that ends on that day, even if it has passed" {
+  with_server(() => {
+    body = """
+      \{"donor": "Ada", "credit_line": "Gift of Ada", "received_on": "2026-05-01",
+       "conditions": [\{"kind": "no_loan", "wording": "Not today", "until": "2026-05-01"}]}
+      """
+
+    expect curator()
+        .post("/gifts", body.replace(`"until": "2026-05-01"`, `"until": "2026-04-30"`))
+        .text_at("code")
+      == "past_date"
+    expect issued(curator().post("/gifts", body)) == "2026.1"
+
+    // An object's number has no day of its own.
+    doll = add_object("2026.1", "Doll")
+    expect scene.post_condition(doll, "no_loan", [doll], until: "2007-01-01").status() == 404
+  })
+}
+
 test "a ban whose year is mistyped as 2007 is refused, and uses up no number" {
   with_server(() => {
     for donor in ["Ada", "Ben", "Cy"] { _ = add_gift(donor, "2026-05-01") }
