@@ -14,8 +14,6 @@
   afternoon of its last day. A setting for the time zone would mend that.
 - **Should an object's number in `numbers` include parts that have left it?** For now it doesn't, so
   a loan of a pair that has been split takes only the part that stayed, though a lookup shows both.
-- **Should a curator be able to list accounts, or close one?** For now no route does. So after a
-  token leaks, finding the accounts that it added takes a query on the table `account`.
 
 ## What must always hold
 1. A catalog number is never given out twice, even after a disposal.
@@ -25,7 +23,7 @@
 5. Nothing is lent, exhibited, regrouped or disposed of against its donor's conditions.
 6. Nothing is promised twice: a part that's on loan, on exhibit, proposed for disposal or disposed
    of isn't lent, exhibited, regrouped or disposed of.
-7. Only a curator regroups, lends, exhibits or disposes of anything.
+7. Only a curator regroups, lends, exhibits or disposes of anything, or lists the accounts.
 8. A token that has been replaced does nothing more, even by a request that was still arriving.
 9. A found part has the donor and every condition of the part that it belongs with, as they are
    when it's recorded.

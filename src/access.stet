@@ -1,6 +1,6 @@
 // Who is calling, and which tables they may write. A statement takes each table from one of these
-// functions. Everyone who is signed in reads the whole register, and a function that writes takes
-// the caller that it needs.
+// functions. Everyone who is signed in reads the whole register, and a function that writes, or
+// reaches the accounts, takes the caller that it needs.
 
 import error
 import json { Json }

@@ -1,19 +1,26 @@
-// Curators add accounts, and hand out their tokens.
+// Curators list and add accounts, and hand out their tokens.
 import json { Json }
 import sql { Row }
 import server/auth
-import server/db { Tx }
+import server/db { Page, Tx }
 import server/http { Created }
 import server/row
 import server/verbs { Verbs }
 import ./access { Curator, Role }
-import ./fields { Name }
+import ./fields { Name, Paging }
 
 pub fn add_routes(edit router: http.Router<access.Token>) {
+  router.query("GET /accounts", list)
   router.change("POST /accounts", add_account)
 
   // A token is never stored, so a retry can't be sent the same one. It gets a new one.
   router.change("POST /accounts/:id/token", replace_token, key: :ignored)
+}
+
+data Account is Json, Row { id: Int, name: Text, role: Role }
+
+fn list(curator: Curator, edit tx: Tx, paging: Paging) -> Page<Account> {
+  tx.page<Account>(access.accounts_to_manage(curator), "id", paging.page())
 }
 
 data NewAccount is Json { name: Name, role: Role }

@@ -8,8 +8,8 @@
 // - A part misses a condition. The database checks each new part and each new condition for that.
 // - A found part has the wrong donor or conditions. intake.stet copies those of the part that it
 //   belongs with, and never guesses which that is. The database compares the two.
-// - A mistyped year ends a condition before its gift came. conditions.stet refuses that, and so does
-//   the database.
+// - A mistyped year ends a condition before its gift came. conditions.stet refuses that, and so
+//   does the database.
 // - A condition is broken, or things that stay together are parted. rules.stet is proved to refuse
 //   that, the claims below say that it's asked first, and the database checks each loan, exhibit,
 //   regrouping and disposal again.
@@ -17,7 +17,7 @@
 //   refuses that, and the database checks what was confirmed against the conditions.
 // - A part is promised twice. rules.stet refuses that, and so does a unique index.
 // - A volunteer does a curator's job. access.stet only lets a Curator write those tables, and
-//   `add_routes` is proved to keep every write but intake for curators.
+//   `add_routes` is proved to keep the accounts, and every write but intake, for curators.
 // - Someone acts after their token was replaced. access.stet's callers look at it again in the
 //   route's transaction, and package.stet keeps routes from taking the library's, which don't.
 // - A stranger sees the register. `add_routes` is proved to add no such route.
@@ -73,6 +73,11 @@ fn add_routes(edit router: http.Router<access.Token>) {
       or route.text == "POST /gifts/:gift/objects"
       or route.text == "POST /objects/:object/parts"
       or route.text == "POST /gifts/:gift/conditions"
+  }
+
+  // Only a curator may use a route under /accounts, even to read.
+  claim before http.Router.adds(_, route, _) {
+    route.entry is :staff or not route.text.contains(" /accounts")
   }
 
   accounts.add_routes(edit router)

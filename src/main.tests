@@ -20,6 +20,22 @@ test "only a curator hands out tokens, and a new token ends the last one" {
   })
 }
 
+test "only a curator lists the accounts, oldest first and without their tokens" {
+  with_server(() => {
+    vi = add_account("Vi", "volunteer")
+    _ = scene.new_token("first", account_id: 1)  // A row that has been updated keeps its place.
+    admin_row = `{"id":1,"name":"admin","role":"curator"}`
+    vi_row = `{"id":2,"name":"Vi","role":"volunteer"}`
+    expect curator().get("/accounts").json_at("items") == "[{admin_row},{vi_row}]"
+
+    first = curator().get("/accounts?limit=1")
+    expect first.json_at("items") == "[{admin_row}]"
+    rest = curator().get("/accounts?limit=1&after={first.text_at("next")}")
+    expect rest.json_at("items") == "[{vi_row}]"
+    expect vi.get("/accounts").status() == 403 and anonymous().get("/accounts").status() == 401
+  })
+}
+
 test "a curator can't take an account back with a request that began before the token ended" {
   with_server(() => {
     cy = add_account("cy", "curator")
@@ -167,7 +183,7 @@ fn set_up_roles(name: Str) -> Customer {
   intake = "/gifts /gifts/:gift/objects /gifts/:gift/conditions /objects/:object/parts"
   Customer {
     people: curators + [val],
-    refused: [(val, "POST PUT PATCH DELETE /* except {intake}")],
+    refused: [(val, "POST PUT PATCH DELETE /* except {intake}"), (val, "GET /accounts")],
     never_changes: [
       ([val], "select id, name, role, token_hash::text from account"),
       ([val], "select * from hold"),

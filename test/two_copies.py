@@ -114,7 +114,7 @@ def large_gift():
 
     assert len(expect(200, f"/numbers/{number}")["leads_to"]) == 10_001
     assert expect(200, f"/numbers/{album['leads_to'][0]}")["gifts"][0]["donor"] == "Ada"
-    for path in ["/gifts", "/objects?word=hinge", "/loans", "/exhibits", "/disposals"]:
+    for path in ["/gifts", "/objects?word=hinge", "/loans", "/exhibits", "/disposals", "/accounts"]:
         assert expect(200, path)["items"]
 
 
