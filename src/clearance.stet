@@ -100,6 +100,17 @@ pub fn find_to_confirm(edit tx: Tx, hold_id: Int, day: Date) -> List<ToConfirm> 
 
 // Returns the ids that a disposal needs on `day`. Fails with 409 unless `confirmed` has them all.
 pub fn check_confirmed(edit tx: Tx, hold_id: Int, day: Date, confirmed: [Int]) -> List<Int> {
+  claim if succeeds {
+    any find_to_confirm(_, id, on) returned listed {
+      id == hold_id and on == day and result == listed.map(condition => condition.id)
+    }
+  }
+
+  // It refuses exactly if one of those wasn't confirmed.
+  claim every find_to_confirm(_, _, _) returned listed {
+    succeeds == listed.all(condition => confirmed.has(condition.id))
+  }
+
   needed = find_to_confirm(edit tx, hold_id, day).map(condition => condition.id)
   given = Set.of(confirmed)
   missing = needed.filter(id => not given.has(id))

@@ -14,7 +14,7 @@
 //   that, the claims below say that it's asked first, and the database checks each loan, exhibit,
 //   regrouping and disposal again.
 // - Something is disposed of before a curator has confirmed its `other` conditions. clearance.stet
-//   refuses that, and the database checks what was confirmed against the conditions.
+//   is proved to refuse that, and the database checks what was confirmed against the conditions.
 // - A part is promised twice. rules.stet refuses that, and so does a unique index.
 // - A volunteer does a curator's job. access.stet only lets a Curator write those tables, and
 //   `add_routes` is proved to keep the accounts, and every write but intake, for curators.
@@ -57,6 +57,13 @@ claim before labels.move(_, _, cleared, _) inside db.change {
 claim before holds.close(_, _, _, state, _, _) inside db.change {
   state is not :disposed
     or any clearance.check_action(_, _, _) returned found { found.action is :complete_disposal }
+}
+
+// It's only completed once its own `other` conditions have been confirmed, and it keeps their ids.
+claim before holds.close(_, _, id, state, day, confirmed) inside db.change {
+  state is not :disposed or any clearance.check_confirmed(_, hold_id, on, _) returned needed {
+    hold_id == id and on == day and needed == confirmed
+  }
 }
 
 fn add_routes(edit router: http.Router<access.Token>) {
