@@ -1,19 +1,10 @@
 # Notes
 
 ## Open questions
-- **Who approves a disposal?** SPEC.md only has the curator propose one. For now any curator
-  completes or withdraws a proposal, and a board's approval is kept outside the register.
-- **Can a record be corrected, or a condition waived?** For now neither can: a misspelled donor or
-  a condition that was entered by mistake stays. That's the safe side of "keeps its original donor
-  and conditions".
-- **May things that must stay together be split, or shown apart?** For now they may, since SPEC.md
-  only ties their loans and disposals. A donor can forbid regrouping with a condition of its own.
-- **Should a new token for account 1 end ADMIN_TOKEN?** For now it doesn't, and only changing the
-  setting does. Otherwise one lost reply could leave the museum with no curator who can sign in.
-- **Should `until` be the museum's own day?** For now it's UTC's, so in California a ban ends in the
-  afternoon of its last day. A setting for the time zone would mend that.
-- **Should an object's number in `numbers` include parts that have left it?** For now it doesn't, so
-  a loan of a pair that has been split takes only the part that stayed, though a lookup shows both.
+- **Should a condition that's recorded later on a part reach what was found to belong with it?** For
+  now it doesn't, just as one on its old object doesn't. The volunteer lists both in `covers`.
+- **Should parts that an older build added be looked over?** For now they keep the conditions that
+  they got, which may be too few. A volunteer can record a missing one again, for that part.
 
 ## What must always hold
 1. A catalog number is never given out twice, even after a disposal.
@@ -33,21 +24,25 @@
 - Nobody sees anything without an account, since a donor may be anonymous in the credit line.
 - A change that the database had already begun when its token was replaced may still be saved. It
   counts as having come first.
+- Nothing can be corrected or waived, so a misspelled donor or a mistaken condition stays.
 - Days are those of UTC. `received_on` may be up to a day ahead and `due_on` a day behind, for a
   museum in another time zone. A year has four digits.
 - A condition holds through its `until` day, or for good if it has none. One that an older build
   saved with an `until` before its gift's `received_on` stays as it is.
 - A condition covers only its own gift. The gift's number covers all of it, including what's
   recorded later. An object's number covers every part that has ever been in that object.
-- A part that's added to an object starts in store, even if the others are away.
+- A part that's added to an object starts in store, even if the others are away. If the object has
+  only one part, it takes that part's conditions, as a key does beside a lone letter.
 - A part can't be added to an object that has nothing left in it. That gets `empty_number`, or
   `other_object` if it has a `belongs_with`.
 - A condition is recorded even if the thing is already on loan or on show. It governs what's done
   from then on, and gives no warning.
 - In `numbers`, a part's former number means that part. A gift's or an object's number means what's
-  still in it and not disposed of, and is refused if that's nothing.
+  still in it and not disposed of, and is refused if that's nothing. So it leaves out parts that
+  have left the object, though a lookup shows them.
 - One part may be lent, exhibited or disposed of without the rest of its object, unless a condition
   says otherwise.
+- Things that stay together may be split or shown apart. A donor can forbid that by another condition.
 - Things that stay together aren't tied to a companion that has been disposed of. That only arises
   if the condition or the thing was recorded after that disposal.
 - A split leaves its object at least one part that isn't disposed of. A set takes parts from two or
@@ -58,7 +53,7 @@
   `empty_number`, `other_object`, `one_object`, `blocked`, `whole_object`, `unclear_conditions`,
   `unconfirmed`. The `details` of `empty_number` are those numbers. Those of `blocked` have the
   statuses first, and then the conditions in the order that they were recorded.
-- A disposal is checked again when it's completed.
+- Any curator completes or withdraws a proposal. A disposal is checked again when it's completed.
 - `to_confirm`, `confirmed` and the `details` of `unconfirmed` are in the order that the conditions
   were recorded. A list of disposals shows `confirmed`, but not `to_confirm`.
 - `confirmed` is empty for a disposal that isn't complete, or was completed before confirming began.
