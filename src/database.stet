@@ -29,19 +29,6 @@ const keeps_conditions: Literal = """
       end)
   """
 
-// Nothing is disposed of while an `other` condition that's in force on it hasn't been confirmed.
-// This is part of a migration too.
-const is_confirmed: Literal = """
-  new.state <> 'disposed' or not exists (
-    select 1 from condition
-    where condition.id in (
-        select coverage.condition_id
-        from held_part join coverage on coverage.part_id = held_part.part_id
-        where held_part.hold_id = new.id)
-      and (condition.until is null or condition.until >= coalesce(new.closed_on, new.opened_on))
-      and condition.kind = 'other' and not coalesce(condition.id = any(new.confirmed), false))
-  """
-
 pub type Migrations {}
 
 // At startup the server runs any of these that it hasn't run before. To change a table, add a step
@@ -321,14 +308,14 @@ pub Migrations is db.Schema {
             foreign key (gift, companion_id) references part (gift, id)
         """,
     ),
+    // This reads `coverage` once, since each mention of it in a rule slows every row that it gets.
     db_rules.on_insert(
       "part_takes_its_companions_conditions",
       "part",
       """
         new.companion_id is null or not exists (
-          select condition_id from coverage where part_id = new.companion_id
-          except
-          select condition_id from coverage where part_id = new.id)
+          select 1 from coverage where part_id in (new.id, new.companion_id)
+          group by condition_id having count(*) <> 2)
         """,
     ),
     // The conditions that a curator confirmed to complete a disposal. A hold's row is only updated
@@ -337,8 +324,21 @@ pub Migrations is db.Schema {
       "add_hold_confirmed",
       "alter table hold add column confirmed bigint[] not null default array[]::bigint[]",
     ),
-    db_rules.on_insert("new_disposal_is_confirmed", "hold", is_confirmed),
-    db_rules.on_update("completed_disposal_is_confirmed", "hold", is_confirmed),
+    db_rules.on_insert("disposal_begins_as_a_proposal", "hold", "new.state <> 'disposed'"),
+    db_rules.on_update(
+      "completed_disposal_is_confirmed",
+      "hold",
+      """
+        new.state <> 'disposed' or not exists (
+          select 1 from condition
+          where condition.id in (
+              select coverage.condition_id
+              from held_part join coverage on coverage.part_id = held_part.part_id
+              where held_part.hold_id = new.id)
+            and (condition.until is null or condition.until >= coalesce(new.closed_on, new.opened_on))
+            and condition.kind = 'other' and not coalesce(condition.id = any(new.confirmed), false))
+        """,
+    ),
     db_rules.on_insert(
       "until_is_not_before_the_gift",
       "condition",

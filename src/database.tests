@@ -144,7 +144,7 @@ test "a new part can't miss a condition that's on all that its object still has"
   })
 }
 
-test "a found part can't have another donor than its companion, or miss one of its conditions" {
+test "a found part can't have another donor or other conditions than its companion" {
   with_server(() => {
     gift = add_gift("Ada")
     tea = add_object(gift, "Tea things", ["tray", "teapot"])
@@ -152,6 +152,7 @@ test "a found part can't have another donor than its companion, or miss one of i
     id = add_condition(gift, "no_disposal", ["{tea}.2"], until: each(none, some("2027-02-28")))
     expect_refusal("part_has_its_companions_donor", add_part(3, [], companion_id: 3))
     expect_refusal("part_takes_its_companions_conditions", add_part(3, [], companion_id: 2))
+    expect_refusal("part_takes_its_companions_conditions", add_part(3, [id], companion_id: 1))
     commit(add_part(3, [id], companion_id: 2))
 
     // The route says which part that is, so its parts are checked.
@@ -252,7 +253,7 @@ test "nothing is disposed of until each `other` condition in force on it is conf
     _ = (add_condition(gift, "other", ["{box}.3"]), add_condition(gift, "no_loan", [gift]))
     expect_refusal("completed_disposal_is_confirmed", mark_disposed("2027-03-01", [on_gift]))
     expect_refusal("completed_disposal_is_confirmed", mark_disposed("2027-03-02", [on_key]))
-    expect_refusal("new_disposal_is_confirmed", hold_part("disposed", part_id: 3))
+    expect_refusal("disposal_begins_as_a_proposal", hold_part("disposed", part_id: 3))
 
     commit(
       each(mark_disposed("2027-03-01", [on_gift, on_key]), mark_disposed("2027-03-02", [on_gift]))
