@@ -1,30 +1,40 @@
 # Notes
 
 ## Open questions
-- **Should a condition that's recorded later on a part reach what was found to belong with it?** For
-  now it doesn't, just as one on its old object doesn't. The volunteer lists both in `covers`.
-- **Should parts that an older build added be looked over?** For now they keep the conditions that
-  they got, which may be too few. A volunteer can record a missing one again, for that part.
+- **Does a whole release count as freeing a part that was already free?** For now it doesn't. That
+  part's `GET /changes?number=` has only the earlier release, and its gift's number has both.
 
 ## What must always hold
 1. A catalog number is never given out twice, even after a disposal.
 2. Any number, current or former, leads to the object, its donor and its credit line.
-3. Every part keeps its original donor and conditions through any regrouping.
-4. Things given on the condition that they stay together are only lent or disposed of together.
-5. Nothing is lent, exhibited, regrouped or disposed of against its donor's conditions.
+3. Every part keeps its original gift, and so its donor, and its conditions through any regrouping.
+4. Things given on the condition that they stay together are only lent or disposed of together,
+   apart from any that a curator has freed of it.
+5. Nothing is lent, exhibited, regrouped or disposed of against its donor's conditions. A condition
+   in force binds every part that it covers, until a curator releases that part or all of it.
 6. Nothing is promised twice: a part that's on loan, on exhibit, proposed for disposal or disposed
    of isn't lent, exhibited, regrouped or disposed of.
-7. Only a curator regroups, lends, exhibits or disposes of anything, or lists the accounts.
+7. Only a curator regroups, lends, exhibits, disposes of, corrects or releases anything, or lists
+   the accounts.
 8. A token that has been replaced does nothing more, even by a request that was still arriving.
 9. A found part has the donor and every condition of the part that it belongs with, as they are
    when it's recorded.
-10. Nothing is disposed of until a curator has confirmed each `other` condition in force on it.
+10. Nothing is disposed of until a curator has confirmed each `other` condition in force on it,
+    unless it has been freed of that condition.
+11. Nothing is corrected or released without an entry that says who, when, why and what it was
+    before. No entry is ever changed or lost, so no release is undone.
+12. A correction never changes a number, a part's gift or its conditions.
 
 ## Other rules
 - Nobody sees anything without an account, since a donor may be anonymous in the credit line.
 - A change that the database had already begun when its token was replaced may still be saved. It
   counts as having come first.
-- Nothing can be corrected or waived, so a misspelled donor or a mistaken condition stays.
+- A correction's field or a release's `numbers` may be left out, but gets 400 if it's null. So a
+  client's slip can't release a whole condition. A correction with no field gets `unchanged`.
+- A correction is only checked for `past_date` if it gives `received_on`, even as the same day.
+- A condition isn't `is_released` just because each of its parts has been freed. It still binds a
+  part that's recorded later, still counts for `past_date`, and can still be wholly released.
+- Entries are numbered from 1, with no gaps, in the order that they took effect.
 - Days are those of UTC. `received_on` may be up to a day ahead and `due_on` a day behind, for a
   museum in another time zone. A year has four digits.
 - A condition holds through its `until` day, or for good if it has none. One that an older build
@@ -33,6 +43,8 @@
   recorded later. An object's number covers every part that has ever been in that object.
 - A part that's added to an object starts in store, even if the others are away. If the object has
   only one part, it takes that part's conditions, as a key does beside a lone letter.
+- A part that an older build added keeps the conditions that it got, which may be too few. A
+  volunteer can record a missing one again, for that part.
 - A part can't be added to an object that has nothing left in it. That gets `empty_number`, or
   `other_object` if it has a `belongs_with`.
 - A condition is recorded even if the thing is already on loan or on show. It governs what's done
@@ -51,8 +63,8 @@
   loan is still a loan. Nothing can be booked ahead.
 - A 409's `code` is the first of these that applies: `closed`, `other_gift`, `mixed_set`,
   `empty_number`, `other_object`, `one_object`, `blocked`, `whole_object`, `unclear_conditions`,
-  `unconfirmed`. The `details` of `empty_number` are those numbers. Those of `blocked` have the
-  statuses first, and then the conditions in the order that they were recorded.
+  `unconfirmed`, `unchanged`. The `details` of `empty_number` are those numbers. Those of `blocked`
+  have the statuses first, and then the conditions in the order that they were recorded.
 - Any curator completes or withdraws a proposal. A disposal is checked again when it's completed.
 - `to_confirm`, `confirmed` and the `details` of `unconfirmed` are in the order that the conditions
   were recorded. A list of disposals shows `confirmed`, but not `to_confirm`.
