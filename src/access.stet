@@ -100,6 +100,10 @@ pub fn accounts_to_manage(curator: Curator) -> sql.Writable<Accounts, sql.Everyo
   Accounts.whole().for_staff(curator.staff)
 }
 
+pub fn own_account(curator: Curator) -> sql.Rows<Accounts> {
+  Accounts.readable(http.caller_of_staff(curator.staff).owner())
+}
+
 pub type Numbers {}
 Numbers is tables.Shared { name = "catalog_number" }
 
@@ -113,6 +117,7 @@ Gifts is tables.Shared { name = "gift" }
 
 pub fn gifts() -> sql.Rows<Gifts> { Gifts.rows().read_only() }
 pub fn gifts_to_record(_: Volunteer) -> sql.Writable<Gifts, sql.Everyone> { Gifts.rows() }
+pub fn gifts_to_correct(_: Curator) -> sql.Writable<Gifts, sql.Everyone> { Gifts.rows() }
 
 pub type Objects {}
 Objects is tables.Shared { name = "object" }
@@ -184,3 +189,19 @@ Disposals is tables.Shared { name = "disposal" }
 
 pub fn disposals() -> sql.Rows<Disposals> { Disposals.rows().read_only() }
 pub fn disposals_to_manage(_: Curator) -> sql.Writable<Disposals, sql.Everyone> { Disposals.rows() }
+
+// The record of changes.
+pub type Entries {}
+Entries is tables.Shared { name = "entry" }
+
+pub fn entries() -> sql.Rows<Entries> { Entries.rows().read_only() }
+pub fn entries_to_record(_: Curator) -> sql.Writable<Entries, sql.Everyone> { Entries.rows() }
+
+pub type CorrectedValues {}
+CorrectedValues is tables.Shared { name = "corrected_value" }
+
+pub fn corrected_values() -> sql.Rows<CorrectedValues> { CorrectedValues.rows().read_only() }
+
+pub fn corrected_values_to_record(_: Curator) -> sql.Writable<CorrectedValues, sql.Everyone> {
+  CorrectedValues.rows()
+}

@@ -67,6 +67,14 @@ pub fn check_until(until: Day?, received_on: Date) {
   }
 }
 
+// Returns the first of the last days of a gift's conditions.
+pub fn earliest_until(edit tx: Tx, gift: Number) -> Day? {
+  tx.one<Day>("""
+    select until from {access.conditions()} where gift = {gift} and until is not null
+    order by until limit 1
+    """)
+}
+
 fn new_condition(_: Volunteer, edit tx: Tx, id: Int) -> Created<Condition>? {
   Created(try tx.find<Condition>(access.conditions(), id))
 }

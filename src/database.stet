@@ -344,5 +344,73 @@ pub Migrations is db.Schema {
       "condition",
       "new.until is null or new.until >= (select received_on from gift where number = new.gift)",
     ),
+    // `number` is the thing that was corrected.
+    db.step(
+      "create_entry",
+      """
+        create table entry (
+          id bigint primary key,
+          made_on date not null,
+          account_id bigint not null references account,
+          account_name text not null,
+          reason text not null check (reason <> ''),
+          action text not null,
+          number text references catalog_number,
+          line_count bigint not null,
+          check ((action = 'corrected') = (number is not null)));
+        create index entry_by_number on entry (number);
+        create table corrected_value (
+          entry_id bigint not null references entry,
+          position bigint not null,
+          number text not null references catalog_number,
+          field text not null,
+          old_value text not null,
+          new_value text not null check (new_value <> old_value),
+          primary key (entry_id, position));
+        create index corrected_value_by_number on corrected_value (number, field, entry_id)
+        """,
+    ),
+    db_rules.on_update("entry_never_changes", "entry", "false"),
+    db_rules.on_delete("entry_is_kept", "entry", "false"),
+    db_rules.on_update("corrected_value_never_changes", "corrected_value", "false"),
+    db_rules.on_delete("corrected_value_is_kept", "corrected_value", "false"),
+    // So no line is added to an entry afterwards.
+    db_rules.always(
+      "correction_keeps_its_lines",
+      "entry",
+      """
+        (select count(*) from corrected_value where entry_id = entry.id)
+          = case when action = 'corrected' then line_count else 0 end
+        """,
+    ),
+    db_rules.on_update("gift_keeps_its_number", "gift", "new.number = old.number"),
+    // It has to be the latest entry, or an old one could excuse the same change a second time.
+    db_rules.on_update(
+      "gift_is_corrected_on_the_record",
+      "gift",
+      """
+        not exists (
+          select 1 from (values
+            ('donor', old.donor, new.donor),
+            ('credit_line', old.credit_line, new.credit_line),
+            ('received_on', to_char(old.received_on, 'YYYY-MM-DD'), to_char(new.received_on, 'YYYY-MM-DD')),
+            ('description', old.description, new.description)
+          ) as made (field, old_value, new_value)
+          where made.old_value <> made.new_value and (
+            select line.old_value = made.old_value and line.new_value = made.new_value
+            from corrected_value line where line.number = new.number and line.field = made.field
+            order by line.entry_id desc limit 1) is not true)
+        """,
+    ),
+    db_rules.on_update(
+      "gift_is_not_moved_past_an_until",
+      "gift",
+      """
+        new.received_on = old.received_on or not exists (
+          select 1 from condition
+          where condition.gift = new.number and condition.until < new.received_on)
+        """,
+    ),
+    db_rules.drop("gift_never_changes"),
   ]
 }

@@ -49,7 +49,12 @@ test "numbers, donors and conditions can't be changed or removed" {
     ])
 
     expect_refusal("number_never_changes", ["update catalog_number set level = 'part'"])
-    expect_refusal("gift_never_changes", ["update gift set donor = 'Cy'"])
+    expect_refusal("gift_is_corrected_on_the_record", ["update gift set donor = 'Cy'"])
+    expect_refusal("gift_keeps_its_number", [
+      "insert into catalog_number values ('2027.3', '2027', 3, 'gift')",
+      "update gift set number = '2027.3' where donor = 'Ben'",
+    ])
+
     expect_refusal("gift_is_kept", ["delete from gift where donor = 'Ben'"])
     expect_refusal("part_keeps_its_donor", ["update part set gift = '2027.2' where id = 1"])
     expect_refusal("part_has_a_current_number", ["update label set is_current = false"])
@@ -280,6 +285,66 @@ test "a held part can't be promised again, freed or regrouped" {
   })
 }
 
+// Adds an entry which says that one value was corrected.
+fn corrected(number: Str, field: Str, from: Str, to: Str) -> List<Statement> {
+  [
+    "insert into entry values (99, '2027-03-01', 1, 'admin', 'A slip', 'corrected', {number}, 1)",
+    "insert into corrected_value values (99, 0, {number}, {field}, {from}, {to})",
+  ]
+}
+
+test "a gift only changes with an entry that has the old value and the new" {
+  with_server(() => {
+    (gift, other) = (add_gift("Ada"), add_gift("Ada"))
+    rule = "gift_is_corrected_on_the_record"
+    expect_refusal(rule, ["update gift set credit_line = 'Anonymous gift'"])
+    expect_refusal(rule, ["update gift set received_on = '2027-01-01'"])
+    expect_refusal(rule, ["update gift set description = 'A trunk'"])
+
+    rename: List<Statement> = ["update gift set donor = 'Ben' where number = {gift}"]
+    for donor in ["Ben", "Ada"] {
+      expect scene.correct(gift, [("donor", donor)]).status() == 201
+    }
+
+    expect_refusal(rule, rename)
+    expect_refusal(rule, rename + corrected(gift, "donor", "Cy", "Ben"))
+    expect_refusal(rule, rename + corrected(gift, "donor", "Ada", "Cy"))
+    expect_refusal(rule, rename + corrected(gift, "credit_line", "Ada", "Ben"))
+    expect_refusal(rule, rename + corrected(other, "donor", "Ada", "Ben"))
+    commit(rename + corrected(gift, "donor", "Ada", "Ben"))
+  })
+}
+
+fn move_gift(day: Str) -> List<Statement> {
+  corrected("2027.1", "received_on", "2027-02-01", day)
+    + ["update gift set received_on = {day}::text::date"]
+}
+
+test "a gift can't be moved past the last day of one of its conditions" {
+  with_server(() => {
+    gift = add_gift("Ada")
+    _ = add_condition(gift, "no_loan", [gift], until: "2027-02-10")
+    expect_refusal("gift_is_not_moved_past_an_until", move_gift("2027-02-11"))
+    commit(move_gift("2027-02-10"))
+  })
+}
+
+test "a correction's entry can't be changed, removed, added to or cut short" {
+  with_server(() => {
+    _ = scene.correct(add_gift("Ada"), [("donor", "Ben")])
+    expect_refusal("entry_never_changes", ["update entry set reason = 'None'"])
+    expect_refusal("entry_is_kept", [
+      "insert into entry values (2, '2027-03-01', 1, 'admin', 'A slip', 'corrected', '2027.1', 0)",
+      "delete from entry where id = 2",
+    ])
+    expect_refusal("corrected_value_never_changes", ["update corrected_value set old_value = 'Cy'"])
+    expect_refusal("corrected_value_is_kept", ["delete from corrected_value"])
+    expect_refusal("correction_keeps_its_lines", [
+      "insert into corrected_value values (1, 1, '2027.1', 'description', '', 'A trunk')",
+    ])
+  })
+}
+
 // A split pair, as it was saved before a condition kept its numbers or a label its last day.
 const older_rows: Sql = """
   insert into catalog_number values
@@ -341,5 +406,13 @@ test "an older condition that ended before its gift came stays, and a found part
     lid = scene.issued(scene.post_part("2027.1.1", "lid"))
     expect scene.condition_ids(lid) == [1, 2]
     expect scene.look_up(lid).text_at("conditions.1.until") == "2007-01-01"
+  })
+}
+
+test "a gift with such a condition can be corrected, unless that gives a later day" {
+  test_db.run(program.main, Migrations.steps[..30], inserts: [older_rows, older_slip], () => {
+    expect scene.correct("2027.1", [("donor", "Ada Hale")]).status() == 201
+    expect scene.correct("2027.1", [("received_on", "2027-02-01")]).text_at("code") == "past_date"
+    expect scene.correct("2027.1", [("received_on", "2007-01-01")]).status() == 201
   })
 }

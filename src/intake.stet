@@ -30,10 +30,14 @@ data NewGift is Json {
   conditions: TermsList = [],
 }
 
-fn record_gift(volunteer: Volunteer, edit tx: Tx, new: NewGift) -> Saved<Number> {
+pub fn check_received(received_on: Day) {
   // East of Greenwich, the museum's day can be one ahead of ours.
-  is_received = new.received_on.day_number() <= fields.today().day_number() + 1
+  is_received = received_on.day_number() <= fields.today().day_number() + 1
   error.check(is_received, "received_on is in the future", code: "future_date")
+}
+
+fn record_gift(volunteer: Volunteer, edit tx: Tx, new: NewGift) -> Saved<Number> {
+  check_received(new.received_on)
   for terms in new.conditions { conditions.check_until(terms.until, new.received_on) }
 
   number = numbers.issue_one(edit tx, :gift, "{new.received_on.year}")

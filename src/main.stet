@@ -4,7 +4,9 @@
 // What must never happen, and what stops it:
 // - A number is given out twice. Each comes from numbers.stet, and the database never frees one.
 // - A former number leads nowhere. A label can be retired, but not changed or deleted.
-// - A part loses its donor or a condition. Those rows can't be changed or deleted.
+// - A part loses its gift or a condition, even by a correction. The database never changes those.
+// - Something is corrected off the record. The database refuses a new value unless the latest entry
+//   for it has both that and the old one, and never changes or deletes an entry.
 // - A part misses a condition. The database checks each new part and each new condition for that.
 // - A found part has the wrong donor or conditions. intake.stet copies those of the part that it
 //   belongs with, and never guesses which that is. The database compares the two.
@@ -37,6 +39,7 @@ import ./disposals
 import ./exhibits
 import ./loans
 import ./conditions
+import ./corrections
 import ./catalog
 import ./intake
 import ./replies
@@ -95,6 +98,7 @@ fn add_routes(edit router: http.Router<access.Token>) {
   exhibits.add_routes(edit router)
   disposals.add_routes(edit router)
   regrouping.add_routes(edit router)
+  corrections.add_routes(edit router)
   router.health("/healthz", () => true)
 }
 

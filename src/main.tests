@@ -69,6 +69,7 @@ const writes = [
   ("/disposals", `{"reason":"Moth","numbers":["2027.1.2"]}`),
   ("/disposals/3/complete", `{}`),
   ("/disposals/3/withdraw", `{}`),
+  ("/numbers/2027.1/corrections", `{"reason":"A slip","donor":"Ada Hale"}`),
   ("/accounts", `{"name":"Di","role":"curator"}`),
   ("/accounts/1/token", `{}`),
 ]
@@ -128,6 +129,7 @@ const curators_writes = [
   "/disposals",
   "/disposals/3/complete",
   "/disposals/3/withdraw",
+  "/numbers/2027.1/corrections",
 ]
 
 const reads = [
@@ -174,6 +176,7 @@ fn set_up_curator(name: Str) -> Customer {
   _ = curator().post("/exhibits/{scene.exhibit([box]).int_at("id")}/close", "")
   _ = curator().post("/disposals/{scene.propose([box, gift]).int_at("id")}/withdraw", "")
   scene.dispose_of(["{box}.4"])
+  _ = scene.correct(gift, [("credit_line", "Anonymous gift"), ("received_on", "2027-01-15")])
   Customer { people: [curator()] }
 }
 
@@ -192,6 +195,7 @@ fn set_up_roles(name: Str) -> Customer {
       ([val], "select * from exhibit"),
       ([val], "select * from disposal"),
       ([val], "select * from label where not is_current"),
+      ([val], "select * from entry"),
     ],
   }
 }

@@ -134,6 +134,13 @@ pub fn split_off(object: Str, numbers: List<Text>) -> Reply {
   curator().post("/objects/{object}/split", regrouping_body(numbers))
 }
 
+// `values` has each field's name and its new value.
+pub fn correct(number: Str, values: [(Str, Str)], by: TestClient? = none) -> Reply {
+  var body = json.object().put("reason", "A slip")
+  for (field, value) in values { body = body.put(field, value) }
+  (by else curator()).post("/numbers/{number}/corrections", body.finish())
+}
+
 data Obstacle is Json { reason: Text, parts: List<Text> }
 
 // Returns each reason for a refusal, followed by the parts that it names.
