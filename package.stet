@@ -21,7 +21,8 @@ limits src/main.stet
   only src/intake may use src/conditions.cover
 
   // One module makes corrections, and one writes the record.
-  only src/corrections may use src/access.gifts_to_correct
+  only src/corrections may use src/access.gifts_to_correct, src/access.objects_to_correct
+  only src/corrections may use src/access.parts_to_correct
   only src/changes may use src/access.entries_to_record, src/access.corrected_values_to_record
 
   // The rules only know what they're told, so one module loads the conditions and asks them.

@@ -125,12 +125,14 @@ Objects is tables.Shared { name = "object" }
 pub fn objects() -> sql.Rows<Objects> { Objects.rows().read_only() }
 pub fn objects_to_record(_: Volunteer) -> sql.Writable<Objects, sql.Everyone> { Objects.rows() }
 pub fn objects_to_form(_: Curator) -> sql.Writable<Objects, sql.Everyone> { Objects.rows() }
+pub fn objects_to_correct(_: Curator) -> sql.Writable<Objects, sql.Everyone> { Objects.rows() }
 
 pub type Parts {}
 Parts is tables.Shared { name = "part" }
 
 pub fn parts() -> sql.Rows<Parts> { Parts.rows().read_only() }
 pub fn parts_to_record(_: Volunteer) -> sql.Writable<Parts, sql.Everyone> { Parts.rows() }
+pub fn parts_to_correct(_: Curator) -> sql.Writable<Parts, sql.Everyone> { Parts.rows() }
 
 pub type Labels {}
 Labels is tables.Shared { name = "label" }

@@ -2,7 +2,9 @@ import json { Json }
 import keys
 import tasks
 import server/scenarios { Reply }
-import ./scene { add_condition, add_gift, correct, curator, look_up, with_server }
+import ./scene {
+  add_condition, add_gift, add_object, correct, curator, look_up, part_at, with_server,
+}
 
 with scenarios, Keys, keys.KeyChecks = scene.fake_keys()
 
@@ -81,6 +83,72 @@ test "a gift's day can't be in the future or after a condition's last, and moves
 
     expect refusal(correct(other, [("received_on", "2027-03-03")])) == "400 future_date"
     expect correct(other, [("received_on", "2027-03-02")]).status() == 201
+  })
+}
+
+test "corrections follow a teapot into a set, and only reach their own gift" {
+  with_server(() => {
+    (ada, ben) = (add_gift("Ada Hale", "2026-05-01"), add_gift("Ben", "2026-05-01"))
+    (teapot, spoon) = (add_object(ada, "Teapto"), add_object(ben, "Spoon"))
+    expect changed(correct(teapot, [("title", "Teapot")]))
+      == ["2026.1.1 title: Teapto > Teapot", "2026.1.1.1 name: Teapto > Teapot"]
+    expect refusal(correct(teapot, [("title", "Teapot")])) == "409 unchanged"
+    expect curator().get("/objects?word=Teapto").int_at("items.size") == 0
+
+    expect scene.issued(scene.make_set([teapot, spoon])) == "SET.1"
+    expect changed(correct(teapot, [("title", "Brown teapot")]))
+      == ["2026.1.1 title: Teapot > Brown teapot"]
+    expect look_up(teapot).text_at("former_object.title") == "Brown teapot"
+    expect changed(correct("2026.1.1.1", [("name", "pot")])) == ["SET.1.1 name: Teapot > pot"]
+    expect refusal(correct("SET.1.1", each([("name", "pot")], []))) == "409 unchanged"
+    expect correct(ben, [("credit_line", "Anonymous gift")]).status() == 201
+    expect part_at("SET.1.2").credit_line == "Anonymous gift"
+    expect part_at("SET.1.1").credit_line == "Gift of Ada Hale" and part_at("SET.1.1").name == "pot"
+  })
+}
+
+test "a new title renames just the parts that had it, in order of number and whatever their status" {
+  with_server(() => {
+    gift = add_gift("Ada")
+    names: List<Text> = ["cup", "Cup", "Cup ", "Cups", "a", "b", "c", "d", "Cup", "Cup", "Cup"]
+    (cups, other) = (add_object(gift, "Cup", names), add_object(gift, "Cup"))
+    scene.dispose_of(["{cups}.2"])
+    expect scene.lend(["{cups}.10"]).status() == 201
+    expect scene.split_off(cups, ["{cups}.11"]).status() == 201
+    expect changed(correct(cups, [("title", "Cup"), ("description", "Blue")]))
+      == ["{cups} description:  > Blue"]
+    expect changed(correct(cups, [("description", ""), ("title", "Mug")])) == [
+      "{cups} title: Cup > Mug",
+      "{cups} description: Blue > ",
+      "{cups}.2 name: Cup > Mug",
+      "{cups}.9 name: Cup > Mug",
+      "{cups}.10 name: Cup > Mug",
+    ]
+
+    expect ["{cups}.10", "{cups}.11", "{other}.1"].map(number => part_at(number).name)
+      == ["Mug", "Cup", "Cup"]
+    expect changed(correct("{cups}.2", [("name", "shard")])) == ["{cups}.2 name: Mug > shard"]
+  })
+}
+
+test "each level takes its own fields, and no other" {
+  with_server(() => {
+    cup = add_object(add_gift("Ada"), "Cup")
+    for (number, own) in [
+      ("2027.1", "donor credit_line received_on description"),
+      ("2027.1.1.1", "name"),
+      ("2027.1.1", "title description"),
+    ] {
+      for field in Field.all {
+        status = correct(number, [(field.name, "2027-01-01")]).status()
+        expect status == if own.contains(field.name) { 201 } else { 400 }
+      }
+    }
+
+    for value in ["", "x".repeat(201)] {
+      expect correct(cup, [("title", value)]).status() == 400
+      expect correct("{cup}.1", [("name", value)]).status() == 400
+    }
   })
 }
 

@@ -412,5 +412,31 @@ pub Migrations is db.Schema {
         """,
     ),
     db_rules.drop("gift_never_changes"),
+    db_rules.on_update(
+      "object_is_corrected_on_the_record",
+      "object",
+      """
+        not exists (
+          select 1 from (values
+            ('title', old.title, new.title),
+            ('description', old.description, new.description)
+          ) as made (field, old_value, new_value)
+          where made.old_value <> made.new_value and (
+            select line.old_value = made.old_value and line.new_value = made.new_value
+            from corrected_value line where line.number = new.number and line.field = made.field
+            order by line.entry_id desc limit 1) is not true)
+        """,
+    ),
+    db_rules.on_update(
+      "part_is_corrected_on_the_record",
+      "part",
+      """
+        new.name = old.name or (
+          select line.old_value = old.name and line.new_value = new.name
+          from label join corrected_value line on line.number = label.number
+          where label.part_id = new.id and line.field = 'name'
+          order by line.entry_id desc limit 1) is true
+        """,
+    ),
   ]
 }

@@ -315,6 +315,36 @@ test "a gift only changes with an entry that has the old value and the new" {
   })
 }
 
+test "an object or a part only changes with an entry that has the old value and the new" {
+  with_server(() => {
+    gift = add_gift("Ada")
+    (cup, doll) = (add_object(gift, "Cup"), add_object(gift, "Doll"))
+    for title in ["Mug", "Cup"] {
+      expect scene.correct(cup, [("title", title)]).status() == 201
+    }
+
+    expect scene.make_set([cup, doll]).status() == 201
+    expect_refusal("object_is_corrected_on_the_record", ["update object set description = 'Old'"])
+
+    (rule, number, field) = each(
+      ("object_is_corrected_on_the_record", "2027.1.1", "title"),
+      ("part_is_corrected_on_the_record", "2027.1.3.1", "name"),
+    )
+
+    rename: List<Statement> = if field == "title" {
+      ["update object set title = 'Mug' where number = {cup}"]
+    } else {
+      ["update part set name = 'Mug' where id = 1"]
+    }
+
+    expect_refusal(rule, rename)
+    expect_refusal(rule, rename + corrected(number, field, "Jug", "Mug"))
+    expect_refusal(rule, rename + corrected(number, field, "Cup", "Jug"))
+    expect_refusal(rule, rename + corrected("2027.1.3.2", field, "Cup", "Mug"))
+    commit(rename + corrected(number, field, "Cup", "Mug"))
+  })
+}
+
 fn move_gift(day: Str) -> List<Statement> {
   corrected("2027.1", "received_on", "2027-02-01", day)
     + ["update gift set received_on = {day}::text::date"]

@@ -177,6 +177,7 @@ fn set_up_curator(name: Str) -> Customer {
   _ = curator().post("/disposals/{scene.propose([box, gift]).int_at("id")}/withdraw", "")
   scene.dispose_of(["{box}.4"])
   _ = scene.correct(gift, [("credit_line", "Anonymous gift"), ("received_on", "2027-01-15")])
+  _ = (scene.correct(doll, [("title", "Doll")]), scene.correct("{box}.2", [("name", "lid")]))
   Customer { people: [curator()] }
 }
 
