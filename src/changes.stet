@@ -2,12 +2,16 @@
 import json { Json }
 import sql { Row }
 import time { Date }
-import server/db { Tx }
+import server/db { Page, Tx }
 import server/http { Created }
 import server/row
-import ./access { Curator }
-import ./fields { Wording }
+import server/verbs { Verbs }
+import ./access { Curator, Volunteer }
+import ./fields { Paging, Wording }
+import ./labels
 import ./numbers { Number }
+
+pub fn add_routes(edit router: http.Router<access.Token>) { router.query("GET /changes", list) }
 
 // In the order that an entry lists them.
 pub type Field = donor | credit_line | received_on | title | description | name
@@ -99,4 +103,24 @@ fn read_entry(edit tx: Tx, heading: Heading) -> Entry {
 pub fn new_entry(_: Curator, edit tx: Tx, id: Int) -> Created<Entry>? {
   heading = try tx.find<Heading>(access.entries(), id)
   Created(read_entry(edit tx, heading))
+}
+
+data Filter is http.Query { number: Number? = none }
+
+fn list(_: Volunteer, edit tx: Tx, filter: Filter, paging: Paging) -> Page<Entry> {
+  rows = if filter.number is some(number) { about(edit tx, number) } else { access.entries() }
+  page = tx.page<Heading>(rows, "id", paging.page())
+  Page { items: page.items.map(heading => read_entry(edit tx, heading)), next: page.next }
+}
+
+// The entries for `number` itself, and for all that a part which it leads to has ever been under.
+fn about(edit tx: Tx, number: Number) -> sql.Rows<access.Entries> {
+  _ = numbers.levels_of(edit tx, [number])
+  part_ids = labels.links(edit tx, [number]).map(link => link.part_id)
+  access.entries().where("""
+    number = {number} or number in (
+      select unnest(array[label.number, label.object, part.gift])
+      from {access.labels()} join {access.parts()} on part.id = label.part_id
+      where part.id = any({part_ids}))
+    """)
 }

@@ -41,6 +41,7 @@ import ./loans
 import ./conditions
 import ./corrections
 import ./catalog
+import ./changes
 import ./intake
 import ./replies
 import ./clearance
@@ -99,6 +100,7 @@ fn add_routes(edit router: http.Router<access.Token>) {
   disposals.add_routes(edit router)
   regrouping.add_routes(edit router)
   corrections.add_routes(edit router)
+  changes.add_routes(edit router)
   router.health("/healthz", () => true)
 }
 

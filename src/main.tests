@@ -142,6 +142,8 @@ const reads = [
   "/exhibits/2",
   "/disposals",
   "/disposals/3",
+  "/changes",
+  "/changes?number=2027.1",
 ]
 
 test "a volunteer records and reads, only a curator does more, and a stranger sees nothing" {
@@ -234,7 +236,7 @@ test "a stranger can't tell that a gift was given, or by whom" {
       _ = outsider.post("/sets", scene.regrouping_body(["2027.1"]))
     }
 
-    worlds.also_get(["/numbers/2027.1", "/gifts?donor=Ada"])
+    worlds.also_get(["/numbers/2027.1", "/gifts?donor=Ada", "/changes?number=2027.1"])
   })
 }
 

@@ -141,6 +141,14 @@ pub fn correct(number: Str, values: [(Str, Str)], by: TestClient? = none) -> Rep
   (by else curator()).post("/numbers/{number}/corrections", body.finish())
 }
 
+data ShownEntry is Json { id: Int }
+
+// Returns the ids of the entries that the record has for a number.
+pub fn entries_for(number: Str) -> List<Int> {
+  items = curator().get("/changes?number={number}").json_at("items")
+  json.decode<List<ShownEntry>>(items).map(entry => entry.id)
+}
+
 data Obstacle is Json { reason: Text, parts: List<Text> }
 
 // Returns each reason for a refusal, followed by the parts that it names.
