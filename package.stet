@@ -24,6 +24,7 @@ limits src/main.stet
   only src/corrections may use src/access.gifts_to_correct, src/access.objects_to_correct
   only src/corrections may use src/access.parts_to_correct
   only src/changes may use src/access.entries_to_record, src/access.corrected_values_to_record
+  only src/changes may use src/access.released_parts_to_record
 
   // The rules only know what they're told, so one module loads the conditions and asks them.
   only src/clearance may use src/rules.clear

@@ -207,3 +207,12 @@ pub fn corrected_values() -> sql.Rows<CorrectedValues> { CorrectedValues.rows().
 pub fn corrected_values_to_record(_: Curator) -> sql.Writable<CorrectedValues, sql.Everyone> {
   CorrectedValues.rows()
 }
+
+pub type ReleasedParts {}
+ReleasedParts is tables.Shared { name = "released_part" }
+
+pub fn released_parts() -> sql.Rows<ReleasedParts> { ReleasedParts.rows().read_only() }
+
+pub fn released_parts_to_record(_: Curator) -> sql.Writable<ReleasedParts, sql.Everyone> {
+  ReleasedParts.rows()
+}

@@ -38,6 +38,7 @@ data Part is Json, Row {
   credit_line: Text,
   former_numbers: List<Number>,
   condition_ids: List<Int>,
+  released_ids: List<Int>,  // Those of its conditions that it has been freed of.
   status: Status,
   hold_id: Int?,  // The loan, exhibit or disposal that gives it that status.
 }
@@ -119,6 +120,12 @@ fn read_objects(edit tx: Tx, wanted: Set<Number>) -> List<Object> {
         select condition_id from {access.coverage()}
         where coverage.part_id = part.id order by condition_id
       ) as condition_ids,
+      array(
+        select condition_id from {access.released_parts()} where released_part.part_id = part.id
+        union
+        select condition_id from {access.coverage()} join {access.entries()} using (condition_id)
+        where coverage.part_id = part.id and entry.is_whole order by condition_id
+      ) as released_ids,
       coalesce(hold.state, 'in_store') as status, hold.id as hold_id
     from {access.labels()}
     join {access.parts()} on part.id = label.part_id

@@ -1,4 +1,5 @@
-// The record of corrections. Each entry says who, when and why, and is never changed.
+// The record of corrections and releases. Each entry says who, when and why, and is never changed.
+import error
 import json { Json }
 import sql { Row }
 import time { Date }
@@ -10,6 +11,7 @@ import ./access { Curator, Volunteer }
 import ./fields { Paging, Wording }
 import ./labels
 import ./numbers { Number }
+import ./rules { Part }
 
 pub fn add_routes(edit router: http.Router<access.Token>) { router.query("GET /changes", list) }
 
@@ -27,7 +29,10 @@ pub Change is Row {
   to as "new_value"
 }
 
-type Action = corrected
+// What a release frees.
+pub type Freed = whole | parts(List<Part>)
+
+type Action = corrected | released
 Action is Json
 Action is Row
 
@@ -39,24 +44,45 @@ pub data Entry is Json {
   by: Author,
   reason: Text,
   action: Action,
-  changes: List<Change>,
+  changes: List<Change>?,
+  condition_id: Int?,
+  parts: List<Number>?,  // A whole release has none.
 }
 
-// An entry's own row. Each of its changes is a line, which has a row in another table.
+// What an entry did. Each of its changes or freed parts is a line, with a row in another table.
+data Deed is Row {
+  action: Action,
+  number: Number? = none,  // The thing that was corrected.
+  condition_id: Int? = none,
+  is_whole: Bool = false,
+  line_count: Int,
+}
+
+// An entry's own row.
 data Heading is Row {
   id: Int,
   made_on: Date,
   account_id: Int,
   account_name: Text,
   reason: Text,
-  action: Action,
-  number: Number?,
-  line_count: Int,
+  deed: Deed,
 }
 
 data ChangeLine is Row { entry_id: Int, position: Int, change: Change }
 
-// Returns the new entry's id. `number` is the thing that was corrected.
+data PartLine is Row {
+  entry_id: Int,
+  position: Int,
+  condition_id: Int,
+  part_id: Int,
+  number: Number,
+}
+
+pub fn unchanged() -> error.Error {
+  error.conflict("that would change nothing", code: "unchanged")
+}
+
+// Returns the new entry's id.
 pub fn record_correction(
   curator: Curator,
   edit tx: Tx,
@@ -64,6 +90,37 @@ pub fn record_correction(
   number: Number,
   changes: [Change],
 ) -> Int {
+  deed = Deed { action: :corrected, number, line_count: changes.size }
+  entry_id = add_heading(curator, edit tx, reason, deed)
+  lines = List.filled_by(changes.size, position => {
+    ChangeLine { entry_id, position, change: changes[position] }
+  })
+
+  _ = tx.insert_all(access.corrected_values_to_record(curator), lines)
+  entry_id
+}
+
+// Returns the new entry's id.
+pub fn record_release(
+  curator: Curator,
+  edit tx: Tx,
+  reason: Wording,
+  condition_id: Int,
+  freed: Freed,
+) -> Int {
+  parts: List<Part> = if freed is :parts(listed) { listed } else { [] }
+  deed = Deed { action: :released, condition_id, is_whole: freed is :whole, line_count: parts.size }
+  entry_id = add_heading(curator, edit tx, reason, deed)
+  lines = List.filled_by(parts.size, position => {
+    part = parts[position]
+    PartLine { entry_id, position, condition_id, part_id: part.id, number: part.number }
+  })
+
+  _ = tx.insert_all(access.released_parts_to_record(curator), lines)
+  entry_id
+}
+
+fn add_heading(curator: Curator, edit tx: Tx, reason: Wording, take deed: Deed) -> Int {
   // A sequence could commit its ids out of order, and then a reader who pages would miss an entry.
   id = row.required(tx.one<Int>("select coalesce(max(id), 0) + 1 from {access.entries()}"))
   author = row.required(tx.one<Author>("select id, name from {access.own_account(curator)}"))
@@ -73,30 +130,35 @@ pub fn record_correction(
     account_id: author.id,
     account_name: author.name,
     reason,
-    action: :corrected,
-    number,
-    line_count: changes.size,
+    deed,
   })
 
-  lines = List.filled_by(changes.size, position => {
-    ChangeLine { entry_id: id, position, change: changes[position] }
-  })
-
-  _ = tx.insert_all(access.corrected_values_to_record(curator), lines)
   id
 }
 
 fn read_entry(edit tx: Tx, heading: Heading) -> Entry {
-  Entry {
+  var entry = Entry {
     id: heading.id,
     on: heading.made_on,
     by: Author { id: heading.account_id, name: heading.account_name },
     reason: heading.reason,
-    action: heading.action,
-    changes: tx.all<Change>(
-      "select * from {access.corrected_values()} where entry_id = {heading.id} order by position"
-    ),
+    action: heading.deed.action,
+    changes: none,
+    condition_id: heading.deed.condition_id,
+    parts: none,
   }
+
+  if entry.action is :corrected {
+    entry.changes = tx.all<Change>(
+      "select * from {access.corrected_values()} where entry_id = {entry.id} order by position"
+    )
+  } else if not heading.deed.is_whole {
+    entry.parts = tx.all<Number>(
+      "select number from {access.released_parts()} where entry_id = {entry.id} order by position"
+    )
+  }
+
+  entry
 }
 
 // The reply to a change that has added this entry.

@@ -28,6 +28,33 @@ pub data Condition is Json, Row {
   wording: Text,
   until: Date?,
   is_on_whole_gift: Bool,
+  is_released: Bool,  // Wholly, and not only for some parts.
+}
+
+fn all_conditions() -> sql.Rows<Condition> {
+  """
+    select condition.*, exists (
+      select 1 from {access.entries()} where entry.condition_id = condition.id and entry.is_whole
+    ) as is_released
+    from {access.conditions()}
+    """
+}
+
+pub fn find(edit tx: Tx, id: Int) -> Condition? { tx.find<Condition>(all_conditions(), id) }
+
+// A condition that's on a part, which hasn't been freed of it. It may have ended.
+pub data Bond is Row { condition_id: Int, part_id: Int }
+
+pub fn bonds() -> sql.Rows<Bond> {
+  """
+    select condition_id, part_id from {access.coverage()}
+    where not exists (
+        select 1 from {access.entries()}
+        where entry.condition_id = coverage.condition_id and entry.is_whole)
+      and not exists (
+        select 1 from {access.released_parts()} freed
+        where freed.condition_id = coverage.condition_id and freed.part_id = coverage.part_id)
+    """
 }
 
 data NewCondition is Json { kind: Kind, wording: Wording, until: Day? = none, covers: NumberList }
@@ -76,7 +103,7 @@ pub fn earliest_until(edit tx: Tx, gift: Number) -> Day? {
 }
 
 fn new_condition(_: Volunteer, edit tx: Tx, id: Int) -> Created<Condition>? {
-  Created(try tx.find<Condition>(access.conditions(), id))
+  Created(try find(edit tx, id))
 }
 
 // For a gift that has no parts yet.
@@ -125,7 +152,7 @@ pub fn cover(volunteer: Volunteer, edit tx: Tx, gift: Number, ids: [Int], part_i
 // Returns the conditions with these ids, and those that are on the whole of one of these gifts.
 pub fn find_all(edit tx: Tx, ids: Set<Int>, gifts: Set<Number>) -> List<Condition> {
   tx.all<Condition>("""
-    select * from {access.conditions()}
+    select * from {all_conditions()} condition
     where id = any({ids}) or (gift = any({gifts}) and is_on_whole_gift) order by id
     """)
 }

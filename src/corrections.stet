@@ -54,9 +54,7 @@ fn make_correction(curator: Curator, edit tx: Tx, number: Number, new: Correctio
     :part => correct_part(curator, edit tx, number, new)
   }
 
-  if made.is_empty() {
-    fail error.conflict("that would change nothing", code: "unchanged")
-  }
+  if made.is_empty() { fail changes.unchanged() }
 
   saved(changes.record_correction(curator, edit tx, new.reason, number, made))
 }

@@ -438,5 +438,38 @@ pub Migrations is db.Schema {
           order by line.entry_id desc limit 1) is true
         """,
     ),
+    // A release is its entry. A whole one has no lines, and any other has one for each part.
+    db.step(
+      "add_releases",
+      """
+        alter table entry
+          add column condition_id bigint references condition,
+          add column is_whole boolean not null default false,
+          add check ((action = 'released') = (condition_id is not null)),
+          add check (is_whole = (action = 'released' and line_count = 0)),
+          add unique (condition_id, id);
+        create unique index one_whole_release on entry (condition_id) where is_whole;
+        create table released_part (
+          entry_id bigint not null,
+          position bigint not null,
+          condition_id bigint not null,
+          part_id bigint not null,
+          number text not null references label (number),
+          primary key (entry_id, position),
+          constraint part_is_freed_once unique (part_id, condition_id),
+          foreign key (condition_id, entry_id) references entry (condition_id, id),
+          foreign key (part_id, condition_id) references coverage)
+        """,
+    ),
+    db_rules.on_update("released_part_never_changes", "released_part", "false"),
+    db_rules.on_delete("released_part_is_kept", "released_part", "false"),
+    db_rules.always(
+      "release_keeps_its_lines",
+      "entry",
+      """
+        (select count(*) from released_part where entry_id = entry.id)
+          = case when action = 'released' then line_count else 0 end
+        """,
+    ),
   ]
 }

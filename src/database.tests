@@ -375,6 +375,22 @@ test "a correction's entry can't be changed, removed, added to or cut short" {
   })
 }
 
+test "a release can't be changed, undone, or stretched to another part" {
+  with_server(() => {
+    gift = add_gift("Ada")
+    pair = add_object(gift, "Pair", ["cup", "saucer"])
+    for kind in ["no_loan", "no_exhibit"] { _ = add_condition(gift, kind, [pair]) }
+    _ = (scene.release(1, ["{pair}.1"]), scene.release(2))
+    expect_refusal("entry_never_changes", ["update entry set is_whole = true, line_count = 0"])
+    expect_refusal("entry_is_kept", ["delete from entry where is_whole"])
+    expect_refusal("released_part_never_changes", ["update released_part set part_id = 2"])
+    expect_refusal("released_part_is_kept", ["delete from released_part"])
+    expect_refusal("release_keeps_its_lines", [
+      "insert into released_part values (1, 1, 1, 2, '2027.1.1.2')",
+    ])
+  })
+}
+
 // A split pair, as it was saved before a condition kept its numbers or a label its last day.
 const older_rows: Sql = """
   insert into catalog_number values

@@ -7,6 +7,7 @@
 // - A part loses its gift or a condition, even by a correction. The database never changes those.
 // - Something is corrected off the record. The database refuses a new value unless the latest entry
 //   for it has both that and the old one, and never changes or deletes an entry.
+// - Something is released off the record. A release is stored nowhere but in its entry.
 // - A part misses a condition. The database checks each new part and each new condition for that.
 // - A found part has the wrong donor or conditions. intake.stet copies those of the part that it
 //   belongs with, and never guesses which that is. The database compares the two.
@@ -43,6 +44,7 @@ import ./corrections
 import ./catalog
 import ./changes
 import ./intake
+import ./releases
 import ./replies
 import ./clearance
 import ./holds
@@ -100,6 +102,7 @@ fn add_routes(edit router: http.Router<access.Token>) {
   disposals.add_routes(edit router)
   regrouping.add_routes(edit router)
   corrections.add_routes(edit router)
+  releases.add_routes(edit router)
   changes.add_routes(edit router)
   router.health("/healthz", () => true)
 }

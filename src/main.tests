@@ -70,6 +70,7 @@ const writes = [
   ("/disposals/3/complete", `{}`),
   ("/disposals/3/withdraw", `{}`),
   ("/numbers/2027.1/corrections", `{"reason":"A slip","donor":"Ada Hale"}`),
+  ("/conditions/1/release", `{"reason":"The donor wrote"}`),
   ("/accounts", `{"name":"Di","role":"curator"}`),
   ("/accounts/1/token", `{}`),
 ]
@@ -86,6 +87,7 @@ test "a write that's still arriving is only saved if its token hasn't ended" {
     gift = add_gift("Ada")
     (box, _) = (add_object(gift, "Box", ["a", "b", "c", "d"]), add_object(gift, "Cup"))
     _ = (scene.lend(["{box}.1"]), scene.exhibit(["{box}.2"]), scene.propose(["{box}.3"]))
+    _ = scene.add_condition(gift, "no_exhibit", [box])
     before = snapshot()
 
     (path, body) = writes[each(0..writes.size)]
@@ -130,6 +132,7 @@ const curators_writes = [
   "/disposals/3/complete",
   "/disposals/3/withdraw",
   "/numbers/2027.1/corrections",
+  "/conditions/1/release",
 ]
 
 const reads = [
@@ -180,6 +183,7 @@ fn set_up_curator(name: Str) -> Customer {
   scene.dispose_of(["{box}.4"])
   _ = scene.correct(gift, [("credit_line", "Anonymous gift"), ("received_on", "2027-01-15")])
   _ = (scene.correct(doll, [("title", "Doll")]), scene.correct("{box}.2", [("name", "lid")]))
+  _ = scene.release(scene.add_condition(other, "no_loan", [other]), [other])
   Customer { people: [curator()] }
 }
 

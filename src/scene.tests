@@ -81,6 +81,7 @@ pub data ShownPart is Json {
   credit_line: Text,
   former_numbers: List<Text>,
   condition_ids: List<Int>,
+  released_ids: List<Int>,
   status: Text,
   hold_id: Int?,
 }
@@ -139,6 +140,13 @@ pub fn correct(number: Str, values: [(Str, Str)], by: TestClient? = none) -> Rep
   var body = json.object().put("reason", "A slip")
   for (field, value) in values { body = body.put(field, value) }
   (by else curator()).post("/numbers/{number}/corrections", body.finish())
+}
+
+// With no `numbers`, this releases the whole condition.
+pub fn release(id: Int, numbers: List<Text>? = none) -> Reply {
+  var body = json.object().put("reason", "The donor wrote")
+  if numbers is some(listed) { body = body.put("numbers", listed) }
+  curator().post("/conditions/{id}/release", body.finish())
 }
 
 data ShownEntry is Json { id: Int }

@@ -1,0 +1,39 @@
+// The curator releases a condition, wholly or for some parts. The condition and what it covers stay
+// as they are. The entry in the record is the release, so there's none without one.
+import error
+import json { Json }
+import server/db { Tx }
+import server/http
+import server/verbs { Verbs }
+import ./access { Curator }
+import ./changes
+import ./clearance
+import ./conditions
+import ./fields { Wording }
+import ./numbers { NumberList }
+import ./replies { Saved, saved }
+
+pub fn add_routes(edit router: http.Router<access.Token>) {
+  router.change_then("POST /conditions/:id/release", release_condition, changes.new_entry)
+}
+
+data Release { reason: Wording, numbers: NumberList? = none }
+
+// A whole release can't be undone, so a null isn't taken to ask for one.
+Release is Json { null_is_none = false }
+
+fn release_condition(curator: Curator, edit tx: Tx, id: Int, new: Release) -> Saved<Int> {
+  condition = error.found(conditions.find(edit tx, id))
+  wanted = new.numbers else {
+    if condition.is_released { fail changes.unchanged() }
+    return saved(changes.record_release(curator, edit tx, new.reason, id, :whole))
+  }
+
+  named = clearance.select(edit tx, wanted)
+  bound =
+    Set.of(tx.all<Int>("select part_id from {conditions.bonds()} bond where condition_id = {id}"))
+
+  freed = named.filter(part => bound.has(part.id))
+  if freed.is_empty() { fail changes.unchanged() }
+  saved(changes.record_release(curator, edit tx, new.reason, id, :parts(freed)))
+}
