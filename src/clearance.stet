@@ -5,6 +5,7 @@ import sql { Row }
 import time { Date }
 import server/db { Tx }
 import ./access
+import ./conditions
 import ./fields
 import ./labels
 import ./numbers { Number }
@@ -45,11 +46,11 @@ pub fn load(edit tx: Tx, part_ids: [Int]) -> List<Part> {
 pub fn check_action(edit tx: Tx, action: Action, parts: [Part]) -> Cleared {
   restrictions = tx.all<Restriction>("""
     select condition.id, condition.kind, condition.until, array(
-      select coverage.part_id from {access.coverage()}
-      where coverage.condition_id = condition.id and not exists (
+      select bond.part_id from {conditions.bonds()} bond
+      where bond.condition_id = condition.id and not exists (
         select 1 from {access.held_parts()} join {access.holds()} on hold.id = held_part.hold_id
-        where held_part.part_id = coverage.part_id and hold.state = 'disposed')
-      order by coverage.part_id
+        where held_part.part_id = bond.part_id and hold.state = 'disposed')
+      order by bond.part_id
     ) as part_ids
     from {access.conditions()}
     where condition.id in (
@@ -87,12 +88,13 @@ fn obstacles(edit tx: Tx, refusal: Refusal) -> List<Obstacle> {
 // An `other` condition. Only a person can tell whether it has been kept.
 pub data ToConfirm is Json, Row { id: Int, wording: Text }
 
-// Returns those that are in force on `day` on any of a hold's parts, in the order recorded.
+// Returns those that are in force on `day` on any of a hold's parts that isn't free of them, in the
+// order recorded.
 pub fn find_to_confirm(edit tx: Tx, hold_id: Int, day: Date) -> List<ToConfirm> {
   tx.all<ToConfirm>("""
     select id, wording from {access.conditions()}
     where kind = 'other' and (until is null or until >= {day}) and id in (
-      select condition_id from {access.coverage()} join {access.held_parts()} using (part_id)
+      select condition_id from {conditions.bonds()} bond join {access.held_parts()} using (part_id)
       where hold_id = {hold_id})
     order by id
     """)

@@ -94,11 +94,11 @@ pub fn check_until(until: Day?, received_on: Date) {
   }
 }
 
-// Returns the first of the last days of a gift's conditions.
+// Returns the first of the last days of a gift's conditions, apart from those wholly released.
 pub fn earliest_until(edit tx: Tx, gift: Number) -> Day? {
   tx.one<Day>("""
-    select until from {access.conditions()} where gift = {gift} and until is not null
-    order by until limit 1
+    select until from {all_conditions()} condition
+    where gift = {gift} and until is not null and not is_released order by until limit 1
     """)
 }
 

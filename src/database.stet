@@ -29,6 +29,37 @@ const keeps_conditions: Literal = """
       end)
   """
 
+// This took the place of the rule above, to leave out what has been released. Don't edit it either.
+const keeps_unreleased_conditions: Literal = """
+  not exists (
+    select 1 from condition
+    where condition.id in (
+        select coverage.condition_id
+        from held_part join coverage on coverage.part_id = held_part.part_id
+        where held_part.hold_id = new.id and not exists (
+          select 1 from released_part freed
+          where freed.part_id = coverage.part_id and freed.condition_id = coverage.condition_id))
+      and not exists (select 1 from entry where entry.condition_id = condition.id and entry.is_whole)
+      and (condition.until is null or condition.until >= coalesce(new.closed_on, new.opened_on))
+      and case condition.kind
+        when 'no_loan' then new.state = 'on_loan'
+        when 'no_exhibit' then new.state = 'on_exhibit'
+        when 'no_disposal' then new.state in ('proposed_for_disposal', 'disposed')
+        when 'keep_together' then new.state in ('on_loan', 'proposed_for_disposal', 'disposed')
+          and exists (
+            select 1 from coverage
+            where coverage.condition_id = condition.id
+              and not exists (
+                select 1 from held_part join hold on hold.id = held_part.hold_id
+                where held_part.part_id = coverage.part_id
+                  and (hold.id = new.id or hold.state = 'disposed'))
+              and not exists (
+                select 1 from released_part freed
+                where freed.part_id = coverage.part_id and freed.condition_id = condition.id))
+        else false
+      end)
+  """
+
 pub type Migrations {}
 
 // At startup the server runs any of these that it hasn't run before. To change a table, add a step
@@ -402,15 +433,6 @@ pub Migrations is db.Schema {
             order by line.entry_id desc limit 1) is not true)
         """,
     ),
-    db_rules.on_update(
-      "gift_is_not_moved_past_an_until",
-      "gift",
-      """
-        new.received_on = old.received_on or not exists (
-          select 1 from condition
-          where condition.gift = new.number and condition.until < new.received_on)
-        """,
-    ),
     db_rules.drop("gift_never_changes"),
     db_rules.on_update(
       "object_is_corrected_on_the_record",
@@ -469,6 +491,58 @@ pub Migrations is db.Schema {
       """
         (select count(*) from released_part where entry_id = entry.id)
           = case when action = 'released' then line_count else 0 end
+        """,
+    ),
+    // The next four are earlier rules, less what has been released. Each is added before the old
+    // one is dropped, so that a copy which is still serving is never without either.
+    db_rules.on_insert("new_hold_keeps_unreleased", "hold", keeps_unreleased_conditions),
+    db_rules.drop("new_hold_keeps_conditions"),
+    db_rules.on_update("changed_hold_keeps_unreleased", "hold", keeps_unreleased_conditions),
+    db_rules.drop("changed_hold_keeps_conditions"),
+    db_rules.on_update(
+      "regrouping_keeps_unreleased",
+      "label",
+      """
+        not exists (
+          select 1 from coverage join condition on condition.id = coverage.condition_id
+          where coverage.part_id = new.part_id and condition.kind = 'no_regrouping'
+            and (condition.until is null
+              or condition.until >= coalesce(new.retired_on, (now() at time zone 'UTC')::date))
+            and not exists (
+              select 1 from entry where entry.condition_id = condition.id and entry.is_whole)
+            and not exists (
+              select 1 from released_part freed
+              where freed.part_id = new.part_id and freed.condition_id = condition.id))
+        """,
+    ),
+    db_rules.drop("regrouping_keeps_conditions"),
+    db_rules.on_update(
+      "disposal_confirms_unreleased",
+      "hold",
+      """
+        new.state <> 'disposed' or not exists (
+          select 1 from condition
+          where condition.id in (
+              select coverage.condition_id
+              from held_part join coverage on coverage.part_id = held_part.part_id
+              where held_part.hold_id = new.id and not exists (
+                select 1 from released_part freed
+                where freed.part_id = coverage.part_id and freed.condition_id = coverage.condition_id))
+            and not exists (
+              select 1 from entry where entry.condition_id = condition.id and entry.is_whole)
+            and (condition.until is null or condition.until >= coalesce(new.closed_on, new.opened_on))
+            and condition.kind = 'other' and not coalesce(condition.id = any(new.confirmed), false))
+        """,
+    ),
+    db_rules.drop("completed_disposal_is_confirmed"),
+    db_rules.on_update(
+      "gift_is_not_moved_past_an_until",
+      "gift",
+      """
+        new.received_on = old.received_on or not exists (
+          select 1 from condition
+          where condition.gift = new.number and condition.until < new.received_on and not exists (
+            select 1 from entry where entry.condition_id = condition.id and entry.is_whole))
         """,
     ),
   ]

@@ -197,7 +197,7 @@ test "a hold can't break a donor's condition" {
     )
 
     _ = add_condition(gift, kind, [pair], until: "2027-03-01")
-    expect_refusal("new_hold_keeps_conditions", hold_part(state, part_id: 1))
+    expect_refusal("new_hold_keeps_unreleased", hold_part(state, part_id: 1))
   })
 }
 
@@ -215,7 +215,7 @@ test "a part can't be regrouped against its donor's condition" {
     gift = add_gift("Ada")
     pair = add_object(gift, "Pair", ["cup", "saucer"])
     _ = add_condition(gift, "no_regrouping", ["{pair}.1"], until: each(none, some("2027-03-01")))
-    expect_refusal("regrouping_keeps_conditions", renumber(each(none, some("2027-03-01"))))
+    expect_refusal("regrouping_keeps_unreleased", renumber(each(none, some("2027-03-01"))))
   })
 }
 
@@ -236,7 +236,7 @@ test "a disposal can't be completed against a later condition" {
     gift = add_gift("Ada")
     _ = propose(["{add_object(gift, "Pair", ["cup", "saucer"])}.1"])
     _ = add_condition(gift, each("keep_together", "no_disposal"), [gift])
-    expect_refusal("changed_hold_keeps_conditions", [
+    expect_refusal("changed_hold_keeps_unreleased", [
       "update hold set state = 'disposed', closed_on = '2027-03-01'",
     ])
   })
@@ -256,8 +256,8 @@ test "nothing is disposed of until each `other` condition in force on it is conf
     _ = propose(["{box}.1", "{box}.2"])
     on_key = add_condition(gift, "other", ["{box}.2"], until: "2027-03-01")
     _ = (add_condition(gift, "other", ["{box}.3"]), add_condition(gift, "no_loan", [gift]))
-    expect_refusal("completed_disposal_is_confirmed", mark_disposed("2027-03-01", [on_gift]))
-    expect_refusal("completed_disposal_is_confirmed", mark_disposed("2027-03-02", [on_key]))
+    expect_refusal("disposal_confirms_unreleased", mark_disposed("2027-03-01", [on_gift]))
+    expect_refusal("disposal_confirms_unreleased", mark_disposed("2027-03-02", [on_key]))
     expect_refusal("disposal_begins_as_a_proposal", hold_part("disposed", part_id: 3))
 
     commit(
@@ -355,6 +355,8 @@ test "a gift can't be moved past the last day of one of its conditions" {
     gift = add_gift("Ada")
     _ = add_condition(gift, "no_loan", [gift], until: "2027-02-10")
     expect_refusal("gift_is_not_moved_past_an_until", move_gift("2027-02-11"))
+    _ = scene.release(1, [add_object(gift, "Cup")])
+    expect_refusal("gift_is_not_moved_past_an_until", move_gift("2027-02-11"))
     commit(move_gift("2027-02-10"))
   })
 }
@@ -388,6 +390,28 @@ test "a release can't be changed, undone, or stretched to another part" {
     expect_refusal("release_keeps_its_lines", [
       "insert into released_part values (1, 1, 1, 2, '2027.1.1.2')",
     ])
+  })
+}
+
+test "a release lets no other part go, and lifts no other condition" {
+  with_server(() => {
+    gift = add_gift("Ada")
+    (pair, doll) = (add_object(gift, "Pair", ["cup", "saucer"]), add_object(gift, "Doll"))
+    (kind, rule, writes) = each(
+      ("keep_together", "new_hold_keeps_unreleased", hold_part("on_loan", part_id: 1)),
+      ("no_loan", "new_hold_keeps_unreleased", hold_part("on_loan", part_id: 1)),
+      ("no_regrouping", "regrouping_keeps_unreleased", renumber("2027-03-01")),
+      ("no_disposal", "changed_hold_keeps_unreleased", mark_disposed("2027-03-01", [])),
+      ("other", "disposal_confirms_unreleased", mark_disposed("2027-03-01", [])),
+    )
+
+    if kind == "no_disposal" or kind == "other" { _ = propose(["{pair}.1"]) }
+    kept = add_condition(gift, kind, [gift])
+    (partly, wholly) = (add_condition(gift, kind, [gift]), add_condition(gift, kind, [gift]))
+    _ = (scene.release(kept, [doll]), scene.release(partly, [gift]), scene.release(wholly))
+    expect_refusal(rule, writes)
+    _ = scene.release(kept, ["{pair}.1"])
+    commit(writes)
   })
 }
 
@@ -460,5 +484,15 @@ test "a gift with such a condition can be corrected, unless that gives a later d
     expect scene.correct("2027.1", [("donor", "Ada Hale")]).status() == 201
     expect scene.correct("2027.1", [("received_on", "2027-02-01")]).text_at("code") == "past_date"
     expect scene.correct("2027.1", [("received_on", "2007-01-01")]).status() == 201
+  })
+}
+
+test "an older register has nothing released, until a curator releases it" {
+  test_db.run(program.main, Migrations.steps[..30], inserts: [older_rows, older_disposals], () => {
+    expect scene.curator().get("/changes").json_at("items") == "[]"
+    expect scene.part_at("2027.1.2.1").released_ids == []
+    expect scene.look_up("2027.1").json_at("conditions.1.is_released") == "false"
+    expect scene.release(2, ["2027.1"]).json_at("parts") == `["2027.1.2.1"]`
+    expect scene.post_completion(2).text_at("state") == "disposed"
   })
 }

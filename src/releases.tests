@@ -2,7 +2,8 @@ import keys
 import tasks
 import server/scenarios { Reply }
 import ./scene {
-  add_condition, add_gift, add_object, curator, issued, look_up, part_at, release, with_server,
+  add_condition, add_gift, add_object, curator, issued, lend, look_up, obstacles, part_at,
+  post_completion, propose, release, with_server,
 }
 
 with scenarios, Keys, keys.KeyChecks = scene.fake_keys()
@@ -109,5 +110,73 @@ test "of two releases at once, the later frees only what's left" {
     if made is [first, second] {
       expect first.json_at("parts") == `["2027.1.1.1"]` and not second.contains("parts")
     }
+  })
+}
+
+test "a freed coat can be disposed of, but not its belt or the hat" {
+  with_server(() => {
+    gift = add_gift("Ada")
+    id = add_condition(gift, "no_disposal", [gift])
+    (coat, hat) = (add_object(gift, "Coat"), add_object(gift, "Hat"))
+    _ = release(id, [coat])
+    belt = issued(scene.post_part(coat, "belt"))
+    expect obstacles(propose([coat])) == ["no_disposal {belt}"]
+    expect obstacles(propose([hat])) == ["no_disposal {hat}.1"]
+    scene.dispose_of(["{coat}.1"])
+  })
+}
+
+test "a freed spoon goes its own way, and the cup and saucer still stay together" {
+  with_server(() => {
+    gift = add_gift("Ada")
+    id = add_condition(gift, "keep_together", [gift])
+    tea = add_object(gift, "Tea things", ["cup", "saucer", "spoon"])
+    _ = release(id, ["{tea}.3"])
+    spoon = issued(scene.split_off(tea, ["{tea}.3"]))
+    expect obstacles(lend(["{tea}.1"])) == ["keep_together {tea}.2"]
+    expect obstacles(propose(["{tea}.1", spoon])) == ["keep_together {tea}.2"]
+    expect lend([spoon]).status() == 201 and lend([tea]).status() == 201
+  })
+}
+
+test "a proposed disposal needn't confirm a condition once all of its parts are free of it" {
+  with_server(() => {
+    gift = add_gift("Ada")
+    id = add_condition(gift, "other", [gift])
+    (clock, _) = (add_object(gift, "Clock", ["case", "key"]), add_object(gift, "Vase"))
+    expect propose([clock]).int_at("to_confirm.0.id") == id
+    _ = release(id, ["{clock}.1"])
+    expect post_completion(1).text_at("code") == "unconfirmed"
+
+    _ = release(id, each(none, some([clock])))
+    expect curator().get("/disposals/1").json_at("to_confirm") == "[]"
+    completed = post_completion(1)
+    expect completed.text_at("state") == "disposed" and completed.json_at("confirmed") == "[]"
+  })
+}
+
+test "only a whole release lets a gift's day pass a condition's last" {
+  with_server(() => {
+    gift = add_gift("Ada", "2026-05-01")
+    id = add_condition(gift, "no_loan", [add_object(gift, "Cup")], until: "2026-06-01")
+    expect release(id, [gift]).status() == 201
+    expect refusal(scene.correct(gift, [("received_on", "2026-06-02")])) == "400 past_date"
+    expect release(id).status() == 201
+    expect scene.correct(gift, [("received_on", "2026-06-02")]).status() == 201
+  })
+}
+
+test "a part that's found during a release is freed only if the entry lists it" {
+  with_server(() => {
+    gift = add_gift("Ada")
+    coat = add_object(gift, "Coat")
+    id = add_condition(gift, "no_loan", [coat])
+    (entry, found) = simulate(
+      only: [],
+      () => tasks.all(() => release(id, [coat]), () => scene.post_part(coat, "belt")),
+    )
+
+    belt = issued(found)
+    expect lend([belt]).status() == if entry.contains(belt) { 201 } else { 409 }
   })
 }

@@ -23,7 +23,8 @@ pub table Action    | needs: Status          | banned_by: Kind | takes_parts_awa
 
 pub data Part is Row { id: Int, number: Number, status: Status }
 
-// A donor's condition. `part_ids` has all that it covers, apart from what has been disposed of.
+// A donor's condition. `part_ids` has all that it covers, apart from what has been disposed of or
+// freed of it.
 pub data Restriction is Row { id: Int, kind: Kind, until: Date?, part_ids: List<Int> }
 
 // The parts that a condition bans the action for, or that would be left behind.
