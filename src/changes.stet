@@ -175,14 +175,28 @@ fn list(_: Volunteer, edit tx: Tx, filter: Filter, paging: Paging) -> Page<Entry
   Page { items: page.items.map(heading => read_entry(edit tx, heading)), next: page.next }
 }
 
-// The entries for `number` itself, and for all that a part which it leads to has ever been under.
+// The corrections of `number` itself, and of all that a part which it leads to has ever been under.
+// Then the releases that freed such a part, by name or wholly, and a gift's other releases.
 fn about(edit tx: Tx, number: Number) -> sql.Rows<access.Entries> {
   _ = numbers.levels_of(edit tx, [number])
   part_ids = labels.links(edit tx, [number]).map(link => link.part_id)
   access.entries().where("""
-    number = {number} or number in (
-      select unnest(array[label.number, label.object, part.gift])
-      from {access.labels()} join {access.parts()} on part.id = label.part_id
-      where part.id = any({part_ids}))
+    id in (
+      select id from {access.entries()} where number = {number}
+      union
+      select id from {access.entries()} where number in (
+        select unnest(array[label.number, label.object, part.gift])
+        from {access.labels()} join {access.parts()} on part.id = label.part_id
+        where part.id = any({part_ids}))
+      union
+      select entry_id from {access.released_parts()} where part_id = any({part_ids})
+      union
+      select entry.id from {access.entries()} join {access.coverage()} using (condition_id)
+      where entry.is_whole and coverage.part_id = any({part_ids}) and not exists (
+        select 1 from {access.released_parts()} freed
+        where freed.condition_id = coverage.condition_id and freed.part_id = coverage.part_id)
+      union
+      select entry.id from {access.entries()} join {access.conditions()} on condition.id = condition_id
+      where condition.gift = {number})
     """)
 }

@@ -1,7 +1,9 @@
 import keys
 import tasks
 import server/scenarios { day, move_clock }
-import ./scene { add_gift, add_object, correct, curator, entries_for, with_server }
+import ./scene {
+  add_condition, add_gift, add_object, correct, curator, entries_for, release, with_server,
+}
 
 with scenarios, Keys, keys.KeyChecks = scene.fake_keys()
 
@@ -43,6 +45,23 @@ test "a number keeps the corrections of its parts, their gifts and the objects t
 
     unknown = curator().get("/changes?number=2027.9")
     expect unknown.status() == 400 and unknown.text_at("code") == "unknown_number"
+  })
+}
+
+test "a number keeps the releases that freed its parts, and a gift's keeps all of its conditions'" {
+  with_server(() => {
+    (gift, empty) = (add_gift("Ada"), add_gift("Ben"))
+    (coat, hat) = (add_object(gift, "Coat"), add_object(gift, "Hat"))
+    on_all = add_condition(gift, "no_disposal", [gift])
+    on_hat = add_condition(gift, "no_loan", [hat])
+    _ = release(on_all, [coat])
+    expect entries_for(coat) == [1] and entries_for(hat) == [] and entries_for(gift) == [1]
+
+    // The coat was already free of the first, and never had the second.
+    _ = (release(on_all), release(on_hat), release(add_condition(empty, "other", [empty])))
+    expect entries_for(coat) == [1] and entries_for(hat) == [2, 3] and entries_for(empty) == [4]
+    expect entries_for(add_object(gift, "Vase")) == [2] and entries_for(gift) == [1, 2, 3]
+    expect entries_for(scene.issued(scene.make_set([coat, hat]))) == [1, 2, 3]
   })
 }
 

@@ -231,6 +231,25 @@ test "a volunteer's split, completion or withdrawal changes nothing" {
   })
 }
 
+test "a volunteer's correction, release or proposal changes nothing" {
+  with_server(() => {
+    val = add_account("val", "volunteer")
+    gift = add_gift("Ada")
+    _ = scene.add_condition(gift, "no_loan", [add_object(gift, "Cup")])
+    (path, body) = each(
+      ("/numbers/2027.1/corrections", `{"reason":"A slip","donor":"Val"}`),
+      ("/conditions/1/release", `{"reason":"Lifted"}`),
+      ("/disposals", `{"reason":"Moth","numbers":["2027.1"]}`),
+    )
+
+    before = scene.look_up(gift).body
+    expect val.post(path, body).status() == 403 and scene.look_up(gift).body == before
+    expect val.get("/changes").json_at("items") == "[]"
+    expect add_account("cy", "curator").post(path, body).status() == 201
+    expect scene.look_up(gift).body != before
+  })
+}
+
 test "a stranger can't tell that a gift was given, or by whom" {
   set_time_limit(5m)
   two_worlds.run(with_server, worlds => {
