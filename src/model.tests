@@ -25,6 +25,13 @@ type Hint = unsaid | picked_thing | any_number(Pick)
 // What a curator confirms, of all the conditions that have been recorded.
 type Confirms = nothing | everything | all_but(Pick)
 
+// What a corrected value becomes. These are the titles and names that things start with.
+table Word  | text: Str {
+  pair      | "Pair"
+  left      | "left"
+  regrouped | "Regrouped"
+}
+
 type Step =
   | record_object(Bool)
   | record_part(Pick, Hint)
@@ -37,21 +44,35 @@ type Step =
   | split(Picks)
   | form_set(Picks)
   | wait_until(Later)
+  | correct(Pick, Word)
+  | lift(Pick, Picks?)  // This releases a condition, and `release` ends a hold.
 
 // Every run is long, since the hard cases take several steps to set up.
-type Steps = [Step; 40]
+type Steps = [Step; 48]
 
 // `numbers` has the current one last. `hold` is the id of its loan, exhibit or disposal, if it has
 // one.
 data Thing {
   gift: Text,
+  name: Text,
   numbers: List<Text>,
   conditions: List<Int>,
   status: Text,
   hold: Int? = none,
+  freed_by: Map<Int, Int> = Map(),  // The entry that freed it of a condition, by that one's id.
 }
 
-data Promise { id: Int, wish: Wish, whole_gift: Text?, last_day: Int? }
+data Promise {
+  id: Int,
+  gift: Text,
+  wish: Wish,
+  whole_gift: Text?,
+  last_day: Int?,
+  released_by: Int? = none,
+}
+
+// An entry in the record. `about` is what it corrected, or the gift of the condition it released.
+data Noted { id: Int, is_release: Bool, about: Text, body: Text }
 data Hold { id: Int, path: Text, release_by: Text, confirmed: List<Int> = [] }
 
 data Model {
@@ -59,6 +80,8 @@ data Model {
   things: List<Thing> = [],
   promises: List<Promise> = [],
   holds: List<Hold> = [],
+  headings: Map<Text, Text> = Map(),  // Each gift's description, and each object's title.
+  record: List<Noted> = [],
   today: Int = 0,  // Days count from 2027-03-01.
   minute: Int = 9 * 60,
 }
@@ -68,6 +91,8 @@ const donors = [("2027.1", "Ada"), ("2027.2", "Ben")]
 fn above(number: Str) -> Text { number.cut_last('.').0 }
 fn Thing.number(self) -> Text { @numbers[@numbers.size - 1] }
 fn Thing.is_here(self) -> Bool { @status != "disposed" }
+
+fn Thing.is_bound_by(self, id: Int) -> Bool { @conditions.has(id) and not @freed_by.has(id) }
 
 fn Thing.answers_to(self, number: Str) -> Bool {
   @gift == number or @numbers.any(own => own == number or above(own) == number)
@@ -141,7 +166,7 @@ fn Model.reasons(self, chosen: [Int], status: Str, ban: Wish) -> List<Reason> {
   for promise in @promises {
     if promise.last_day is some(last) and last < @today { continue }
 
-    covered = @matching(thing => thing.is_here() and thing.conditions.has(promise.id))
+    covered = @matching(thing => thing.is_here() and thing.is_bound_by(promise.id))
     taken = covered.filter(index => chosen.has(index))
     left = covered.filter(index => not chosen.has(index))
     parts_them = promise.wish is :keep_together and ban is :no_loan | :no_disposal and left.size > 0
@@ -169,7 +194,7 @@ fn expect_conflict(reply: Reply, code: Str) {
 }
 
 // The thing might belong with any of `siblings`, so it mustn't miss a condition of any.
-fn Model.add_thing(edit self, object: Str, siblings: [Int]) -> Text {
+fn Model.add_thing(edit self, object: Str, name: Str, siblings: [Int]) -> Text {
   gift = if siblings is [first, ..] { copy @things[first].gift } else { above(object) }
   number = @issue(object)
   inherited = @promises.filter(promise => {
@@ -178,14 +203,20 @@ fn Model.add_thing(edit self, object: Str, siblings: [Int]) -> Text {
   })
 
   conditions = inherited.map(promise => promise.id)
-  @things.push(Thing { gift, numbers: [number], conditions, status: "in_store" })
+  var thing = Thing { gift, name, numbers: [number], conditions, status: "in_store" }
+  for promise in inherited {
+    if promise.released_by is some(entry_id) { thing.freed_by[promise.id] = entry_id }
+  }
+
+  @things.push(thing)
   number
 }
 
 fn Model.record_object(edit self, gift: Str) {
   object = @issue(gift)
   expect scene.add_object(gift, "Pair", ["left", "right"]) == object
-  for _ in 0..2 { _ = @add_thing(object, []) }
+  @headings[object] = "Pair"
+  for name in ["left", "right"] { _ = @add_thing(object, name, []) }
 }
 
 fn Model.record_part(edit self, pick: Pick, hint: Hint) {
@@ -212,7 +243,7 @@ fn Model.record_part(edit self, pick: Pick, hint: Hint) {
     return expect_conflict(reply, "unclear_conditions")
   }
 
-  number = @add_thing(object, siblings)
+  number = @add_thing(object, "lid", siblings)
   expect issued(reply) == number
 }
 
@@ -234,7 +265,7 @@ fn Model.promise(edit self, wish: Wish, numbers: List<Text>, term: Term) {
 
   id = reply.int_at("id")
   whole_gift: Text? = if numbers.has(gift) { gift } else { none }
-  @promises.push(Promise { id, wish, whole_gift, last_day })
+  @promises.push(Promise { id, gift, wish, whole_gift, last_day })
   for index in covered { @things[index].conditions.push(id) }
 }
 
@@ -266,7 +297,7 @@ fn Model.to_confirm(self, hold_id: Int) -> List<Int> {
   @promises
     .filter(promise => promise.wish is :other and (promise.last_day else @today) >= @today)
     .map(promise => promise.id)
-    .filter(id => proposed.any(thing => thing.conditions.has(id)))
+    .filter(id => proposed.any(thing => thing.is_bound_by(id)))
 }
 
 data ShownWording is Json { id: Int, wording: Text }
@@ -351,9 +382,70 @@ fn Model.regroup(edit self, numbers: List<Text>, is_split: Bool) {
   gifts = Set.of(chosen.map(index => copy @things[index].gift))
   object = @issue(if gifts.size == 1 { gifts.key_at(0) } else { "SET" })
   expect issued(reply) == object
+  @headings[object] = "Regrouped"
   for index in chosen {
     number = @issue(object)
     @things[index].numbers.push(number)
+  }
+}
+
+// Expects `reply` to be the record's next entry, and returns its id.
+fn Model.note(edit self, reply: Reply, is_release: Bool, about: Str) -> Int {
+  id = @record.size + 1
+  expect reply.status() == 201 and reply.int_at("id") == id
+  expect reply.text_at("on") == date_of(@today)
+  @record.push(Noted { id, is_release, about, body: reply.body })
+  id
+}
+
+data ShownChange is Json { number: Text, field: Text, from: Text, to: Text }
+
+fn Model.correct(edit self, number: Text, to: Str) {
+  is_gift = above(number) == "2027"
+  field = if is_gift { "description" } else if @headings.has(number) { "title" } else { "name" }
+  reply = scene.correct(number, [(field, to)])
+  var changes = List<ShownChange>(), renamed = @matching(thing => thing.numbers.has(number))
+  if @headings.has(number) {
+    from = copy @headings[number]
+    changes.push(ShownChange { number, field, from, to })
+    renamed = @matching(thing => above(thing.number()) == number and thing.name == from)
+    @headings[number] = to
+  }
+
+  for index in renamed.sorted_by(index => @age(index)) {
+    from = replace(edit @things[index].name, to)
+    changes.push(ShownChange { number: @things[index].number(), field: "name", from, to })
+  }
+
+  if changes.all(change => change.from == to) { return expect_conflict(reply, "unchanged") }
+  _ = @note(reply, is_release: false, about: number)
+  expect reply.json_at("changes") == json.encode(changes)
+}
+
+fn Model.lift(edit self, pick: Pick, picks: Picks?) {
+  if @promises.is_empty() { return }
+  at = pick % @promises.size
+  promise = copy @promises[at]
+  numbers = picks.map(chosen => @picked(chosen))
+  reply = scene.release(promise.id, numbers)
+  named = if numbers is some(listed) {
+    @named(reply, listed) else return
+  } else {
+    @matching(_ => true)
+  }
+
+  freed = named.filter(index => @things[index].is_bound_by(promise.id))
+  if promise.released_by is not none or (numbers is not none and freed.is_empty()) {
+    return expect_conflict(reply, "unchanged")
+  }
+
+  entry_id = @note(reply, is_release: true, about: promise.gift)
+  for index in freed { @things[index].freed_by[promise.id] = entry_id }
+  if numbers is none {
+    @promises[at].released_by = entry_id
+    expect reply.body.ends_with("\"condition_id\":{promise.id}}")
+  } else {
+    expect reply.json_at("parts") == json.encode(@numbers_of(freed))
   }
 }
 
@@ -370,11 +462,13 @@ fn Model.apply(edit self, step: Step) {
     :split(picks) => @regroup(@picked(picks), is_split: true)
     :form_set(picks) => @regroup(@picked(picks), is_split: false)
     :wait_until(later) => @wait_until(later)
+    :correct(pick, word) => @correct(copy @issued[pick % @issued.size], word.text)
+    :lift(pick, picks) => @lift(pick, picks)
   }
 }
 
-data ShownObject is Json { number: Text, parts: List<scene.ShownPart> }
-data ShownCondition is Json { id: Int, kind: Text, until: Text? }
+data ShownObject is Json { number: Text, title: Text, parts: List<scene.ShownPart> }
+data ShownCondition is Json { id: Int, kind: Text, until: Text?, is_released: Bool }
 
 // An entry shows the whole of each object that has one of `found`, with all of their conditions.
 fn Model.expect_same_objects(self, entry: Reply, found: [Int]) {
@@ -387,15 +481,33 @@ fn Model.expect_same_objects(self, entry: Reply, found: [Int]) {
     inside = @matching(thing => above(thing.number()) == object.number)
     in_order = @numbers_of(inside.sorted_by(index => @age(index)))
     expect object.parts.map(part => copy part.number) == in_order
+    expect object.title == @headings[object.number]
     for index in inside { ids.extend(@things[index].conditions) }
   }
 
   conditions = @promises.filter(promise => ids.has(promise.id)).map(promise => {
     until = promise.last_day.map(day => date_of(day))
-    ShownCondition { id: promise.id, kind: promise.wish.name, until }
+    is_released = promise.released_by is not none
+    ShownCondition { id: promise.id, kind: promise.wish.name, until, is_released }
   })
 
   expect json.decode<List<ShownCondition>>(entry.json_at("conditions")) == conditions
+}
+
+// Returns the ids of the entries that the record keeps for `number`, which leads to `found`.
+fn Model.entries_for(self, number: Str, found: [Int]) -> List<Int> {
+  kept = @record.filter(noted => {
+    noted.about == number or found.any(index => {
+      thing = @things[index]
+      if noted.is_release {
+        thing.freed_by.values().has(noted.id)
+      } else {
+        thing.answers_to(noted.about)
+      }
+    })
+  })
+
+  kept.map(noted => noted.id)
 }
 
 fn Model.expect_same_register(self) {
@@ -414,8 +526,13 @@ fn Model.expect_same_register(self) {
 
     expect entry.json_at("is_current") == "{is_current}"
     @expect_same_objects(entry, found)
+    if not @record.is_empty() {
+      expect scene.entries_for(number) == @entries_for(number, found)
+    }
   }
 
+  bodies = @record.map(noted => copy noted.body)
+  expect curator().get("/changes").json_at("items") == "[{bodies.join(",")}]"
   for hold in @holds { @expect_same_lists(curator().get(hold.path), hold.id) }
   for thing in @things {
     shown = part_at(thing.numbers[0])
@@ -423,13 +540,18 @@ fn Model.expect_same_register(self) {
     expect donors.any(((gift, donor)) => gift == thing.gift and donor == shown.donor)
     expect shown.condition_ids == thing.conditions and shown.status == thing.status
     expect shown.credit_line == "Gift of {shown.donor}" and shown.hold_id == thing.hold
+    expect shown.name == thing.name and shown.released_ids == thing.freed_by.keys().sorted()
   }
 }
 
 fn run_history(steps: [Step]) {
   with_server(() => {
     var model = Model {}
-    for (_, donor) in donors { expect add_gift(donor) == model.issue("2027") }
+    for (gift, donor) in donors {
+      expect add_gift(donor) == model.issue("2027")
+      model.headings[gift] = ""
+    }
+
     for gift in ["2027.1", "2027.2", "2027.1"] { model.record_object(gift) }
     for step in steps { model.apply(step) }
     model.expect_same_register()
@@ -486,4 +608,27 @@ test "they agree on what's to be confirmed, whichever of a disposal's parts a co
     :complete(0, :all_but(0)),
     :complete(0, :everything),
   ])
+}
+
+// Nor does it often release just the condition that's in an action's way.
+test "they agree on each action under each condition, as a pair is freed of it bit by bit" {
+  set_time_limit(5m)
+  (pair, left) = (Picks { first: 2, second: none }, Picks { first: 3, second: none })
+  actions: List<Step> = [
+    :lend(left),
+    :exhibit(left),
+    :propose(left),
+    :complete(0, :nothing),
+    :split(left),
+  ]
+  action = actions[each(0..actions.size)]
+  var steps: List<Step> = if action is :complete(_, _) { [:propose(left)] } else { [] }
+
+  // Part 4 is the pair's other half, and then a third part is found.
+  steps.extend([
+    :condition(each(Wish.all), pair, :for_good),
+    :lift(0, Picks { first: 4, second: none }),
+  ])
+  steps.extend([:record_part(1, :picked_thing), action, :lift(0, each(none, some(left))), action])
+  run_history(steps)
 }
