@@ -191,10 +191,10 @@ fn about(edit tx: Tx, number: Number) -> sql.Rows<access.Entries> {
       union
       select entry_id from {access.released_parts()} where part_id = any({part_ids})
       union
-      select entry.id from {access.entries()} join {access.coverage()} using (condition_id)
-      where entry.is_whole and coverage.part_id = any({part_ids}) and not exists (
-        select 1 from {access.released_parts()} freed
-        where freed.condition_id = coverage.condition_id and freed.part_id = coverage.part_id)
+      select id from {access.entries()} where is_whole and condition_id in (
+        select condition_id from {access.coverage()} where part_id = any({part_ids})
+        except all
+        select condition_id from {access.released_parts()} where part_id = any({part_ids}))
       union
       select entry.id from {access.entries()} join {access.conditions()} on condition.id = condition_id
       where condition.gift = {number})

@@ -46,13 +46,15 @@ pub fn load(edit tx: Tx, part_ids: [Int]) -> List<Part> {
 pub fn check_action(edit tx: Tx, action: Action, parts: [Part]) -> Cleared {
   restrictions = tx.all<Restriction>("""
     select condition.id, condition.kind, condition.until, array(
-      select bond.part_id from {conditions.bonds()} bond
-      where bond.condition_id = condition.id and not exists (
+      select coverage.part_id from {access.coverage()}
+      where coverage.condition_id = condition.id and not exists (
         select 1 from {access.held_parts()} join {access.holds()} on hold.id = held_part.hold_id
-        where held_part.part_id = bond.part_id and hold.state = 'disposed')
-      order by bond.part_id
+        where held_part.part_id = coverage.part_id and hold.state = 'disposed')
+      except
+      select part_id from {access.released_parts()} where released_part.condition_id = condition.id
+      order by part_id
     ) as part_ids
-    from {access.conditions()}
+    from {conditions.unreleased()} condition
     where condition.id in (
       select condition_id from {access.coverage()} where part_id = any({parts.map(part => part.id)}))
     order by condition.id
@@ -92,9 +94,12 @@ pub data ToConfirm is Json, Row { id: Int, wording: Text }
 // order recorded.
 pub fn find_to_confirm(edit tx: Tx, hold_id: Int, day: Date) -> List<ToConfirm> {
   tx.all<ToConfirm>("""
-    select id, wording from {access.conditions()}
+    select id, wording from {conditions.unreleased()} condition
     where kind = 'other' and (until is null or until >= {day}) and id in (
-      select condition_id from {conditions.bonds()} bond join {access.held_parts()} using (part_id)
+      select condition_id from {access.coverage()} join {access.held_parts()} using (part_id)
+      where hold_id = {hold_id}
+      except all
+      select condition_id from {access.released_parts()} join {access.held_parts()} using (part_id)
       where hold_id = {hold_id})
     order by id
     """)

@@ -42,20 +42,8 @@ fn all_conditions() -> sql.Rows<Condition> {
 
 pub fn find(edit tx: Tx, id: Int) -> Condition? { tx.find<Condition>(all_conditions(), id) }
 
-// A condition that's on a part, which hasn't been freed of it. It may have ended.
-pub data Bond is Row { condition_id: Int, part_id: Int }
-
-pub fn bonds() -> sql.Rows<Bond> {
-  """
-    select condition_id, part_id from {access.coverage()}
-    where not exists (
-        select 1 from {access.entries()}
-        where entry.condition_id = coverage.condition_id and entry.is_whole)
-      and not exists (
-        select 1 from {access.released_parts()} freed
-        where freed.condition_id = coverage.condition_id and freed.part_id = coverage.part_id)
-    """
-}
+// Those that aren't wholly released. Each binds the parts that it covers, less any that were freed.
+pub fn unreleased() -> sql.Rows<Condition> { all_conditions().where("not is_released") }
 
 data NewCondition is Json { kind: Kind, wording: Wording, until: Day? = none, covers: NumberList }
 
@@ -97,8 +85,8 @@ pub fn check_until(until: Day?, received_on: Date) {
 // Returns the first of the last days of a gift's conditions, apart from those wholly released.
 pub fn earliest_until(edit tx: Tx, gift: Number) -> Day? {
   tx.one<Day>("""
-    select until from {all_conditions()} condition
-    where gift = {gift} and until is not null and not is_released order by until limit 1
+    select until from {unreleased()} condition
+    where gift = {gift} and until is not null order by until limit 1
     """)
 }
 

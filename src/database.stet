@@ -30,15 +30,19 @@ const keeps_conditions: Literal = """
   """
 
 // This took the place of the rule above, to leave out what has been released. Don't edit it either.
+// A freed part matches one row of coverage, so `except all` leaves the conditions that still bind
+// some part. With `not exists`, Postgres may compare every pair of parts after a large release.
 const keeps_unreleased_conditions: Literal = """
   not exists (
     select 1 from condition
     where condition.id in (
         select coverage.condition_id
         from held_part join coverage on coverage.part_id = held_part.part_id
-        where held_part.hold_id = new.id and not exists (
-          select 1 from released_part freed
-          where freed.part_id = coverage.part_id and freed.condition_id = coverage.condition_id))
+        where held_part.hold_id = new.id
+        except all
+        select freed.condition_id
+        from held_part join released_part freed on freed.part_id = held_part.part_id
+        where held_part.hold_id = new.id)
       and not exists (select 1 from entry where entry.condition_id = condition.id and entry.is_whole)
       and (condition.until is null or condition.until >= coalesce(new.closed_on, new.opened_on))
       and case condition.kind
@@ -47,15 +51,13 @@ const keeps_unreleased_conditions: Literal = """
         when 'no_disposal' then new.state in ('proposed_for_disposal', 'disposed')
         when 'keep_together' then new.state in ('on_loan', 'proposed_for_disposal', 'disposed')
           and exists (
-            select 1 from coverage
-            where coverage.condition_id = condition.id
-              and not exists (
-                select 1 from held_part join hold on hold.id = held_part.hold_id
-                where held_part.part_id = coverage.part_id
-                  and (hold.id = new.id or hold.state = 'disposed'))
-              and not exists (
-                select 1 from released_part freed
-                where freed.part_id = coverage.part_id and freed.condition_id = condition.id))
+            select coverage.part_id from coverage
+            where coverage.condition_id = condition.id and not exists (
+              select 1 from held_part join hold on hold.id = held_part.hold_id
+              where held_part.part_id = coverage.part_id
+                and (hold.id = new.id or hold.state = 'disposed'))
+            except
+            select freed.part_id from released_part freed where freed.condition_id = condition.id)
         else false
       end)
   """
@@ -455,8 +457,9 @@ pub Migrations is db.Schema {
       """
         new.name = old.name or (
           select line.old_value = old.name and line.new_value = new.name
-          from label join corrected_value line on line.number = label.number
-          where label.part_id = new.id and line.field = 'name'
+          from corrected_value line
+          where line.number = (select number from label where part_id = new.id and is_current)
+            and line.field = 'name'
           order by line.entry_id desc limit 1) is true
         """,
     ),
@@ -480,7 +483,8 @@ pub Migrations is db.Schema {
           primary key (entry_id, position),
           constraint part_is_freed_once unique (part_id, condition_id),
           foreign key (condition_id, entry_id) references entry (condition_id, id),
-          foreign key (part_id, condition_id) references coverage)
+          foreign key (part_id, condition_id) references coverage);
+        create index released_part_by_condition on released_part (condition_id, part_id)
         """,
     ),
     db_rules.on_update("released_part_never_changes", "released_part", "false"),
@@ -525,9 +529,11 @@ pub Migrations is db.Schema {
           where condition.id in (
               select coverage.condition_id
               from held_part join coverage on coverage.part_id = held_part.part_id
-              where held_part.hold_id = new.id and not exists (
-                select 1 from released_part freed
-                where freed.part_id = coverage.part_id and freed.condition_id = coverage.condition_id))
+              where held_part.hold_id = new.id
+              except all
+              select freed.condition_id
+              from held_part join released_part freed on freed.part_id = held_part.part_id
+              where held_part.hold_id = new.id)
             and not exists (
               select 1 from entry where entry.condition_id = condition.id and entry.is_whole)
             and (condition.until is null or condition.until >= coalesce(new.closed_on, new.opened_on))

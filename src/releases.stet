@@ -30,10 +30,13 @@ fn release_condition(curator: Curator, edit tx: Tx, id: Int, new: Release) -> Sa
   }
 
   named = clearance.select(edit tx, wanted)
-  bound =
-    Set.of(tx.all<Int>("select part_id from {conditions.bonds()} bond where condition_id = {id}"))
+  bound = Set.of(tx.all<Int>("""
+    select part_id from {access.coverage()} where condition_id = {id}
+    except
+    select part_id from {access.released_parts()} where condition_id = {id}
+    """))
 
   freed = named.filter(part => bound.has(part.id))
-  if freed.is_empty() { fail changes.unchanged() }
+  if condition.is_released or freed.is_empty() { fail changes.unchanged() }
   saved(changes.record_release(curator, edit tx, new.reason, id, :parts(freed)))
 }
