@@ -53,6 +53,10 @@ def loan(numbers):
     return {"borrower": "County Hall", "due_on": "9999-12-31", "numbers": numbers}
 
 
+def correction(**more):
+    return {"reason": "🏺" * 1000, **more}
+
+
 def race():
     number = expect(201, "/gifts", gift())["number"]
     with ThreadPoolExecutor(8) as pool:
@@ -72,6 +76,20 @@ def race():
             statuses = pool.map(lambda i: call(*rivals[i // 2], copy=i)[0], range(8))
             assert sorted(statuses) == [201] + [409] * 7
 
+        # Every correction gets in, and each starts from what the one before it left.
+        def rename(i):
+            return expect(201, f"/numbers/{number}/corrections", correction(donor=f"Ada {i}"), i)
+
+        entries = sorted(pool.map(rename, range(40)), key=lambda entry: entry["id"])
+        assert expect(200, "/changes")["items"] == entries
+        changes = [entry["changes"][0] for entry in entries]
+        assert [c["from"] for c in changes] == ["Ada"] + [c["to"] for c in changes[:-1]]
+
+        ban = {"kind": "no_loan", "wording": "Stays in town", "covers": [number]}
+        path = f"/conditions/{expect(201, f'/gifts/{number}/conditions', ban)['id']}/release"
+        statuses = pool.map(lambda i: call(path, correction(numbers=[number]), i)[0], range(8))
+        assert sorted(statuses) == [201] + [409] * 7
+
 
 def largest_fields():
     name, wording, description = "🏺" * 200, "🏺" * 1000, "🏺" * 4000
@@ -84,6 +102,17 @@ def largest_fields():
     assert len(expect(409, "/loans", loan(parts[:1]))["details"]) == 51
     assert expect(201, "/loans", loan(parts))["parts"] == parts
     expect(400, "/loans", loan(parts + parts[:1]))
+
+    name, wording, description = "🫖" * 200, "🫖" * 1000, "🫖" * 4000
+    body = correction(donor=name, credit_line=wording, description=description)
+    assert len(expect(201, f"/numbers/{number}/corrections", body)["changes"]) == 3
+    body = correction(title=name, description=description)
+    assert len(expect(201, f"/numbers/{number}.1/corrections", body)["changes"]) == 1002
+    for condition in expect(200, f"/numbers/{parts[0]}")["conditions"][:10]:
+        path = f"/conditions/{condition['id']}/release"
+        assert expect(201, path, correction(numbers=parts))["parts"] == parts
+    expect(400, path, correction(numbers=parts + parts[:1]))
+    assert len(expect(200, f"/changes?number={number}")["items"]) == 12
 
 
 def large_gift():
@@ -100,6 +129,16 @@ def large_gift():
     expect(201, f"/objects/{whole}/split", {"title": "Album", "numbers": album["leads_to"]})
     assert expect(409, f"/objects/{whole}/parts", {"name": "hinge"})["code"] == "unclear_conditions"
     expect(201, f"/objects/{whole}/parts", {"name": "hinge", "belongs_with": f"{whole}.1"})
+    expect(201, f"/numbers/{whole}/corrections", correction(title="stamp"))
+    assert len(expect(201, f"/numbers/{whole}/corrections", correction(title="Stamp"))["changes"]) == 9001
+
+    # The rest runs under two more conditions, which have been released.
+    for kind in ["no_loan", "keep_together"]:
+        terms = {"kind": kind, "wording": "In error", "covers": [number]}
+        path = f"/conditions/{expect(201, f'/gifts/{number}/conditions', terms)['id']}/release"
+        assert len(expect(201, path, correction(numbers=[number]))["parts"]) == 10_001
+    expect(201, path, correction())
+    assert len(expect(200, f"/changes?number={whole}")["items"]) == 4
     expect(200, f"/loans/{expect(201, '/loans', loan([number]))['id']}/return", {})
     shown = expect(201, "/exhibits", {"title": "Post", "numbers": [number]})
     expect(200, f"/exhibits/{shown['id']}/close", {})
@@ -114,7 +153,7 @@ def large_gift():
 
     assert len(expect(200, f"/numbers/{number}")["leads_to"]) == 10_001
     assert expect(200, f"/numbers/{album['leads_to'][0]}")["gifts"][0]["donor"] == "Ada"
-    for path in ["/gifts", "/objects?word=hinge", "/loans", "/exhibits", "/disposals", "/accounts"]:
+    for path in ["/gifts", "/objects?word=hinge", "/loans", "/exhibits", "/disposals", "/accounts", "/changes"]:
         assert expect(200, path)["items"]
 
 
