@@ -20,7 +20,8 @@ limits src/main.stet
   only src/conditions may use src/access.conditions_to_record, src/access.coverage_to_record
   only src/intake may use src/conditions.cover
 
-  // One module makes corrections, and one writes the record.
+  // One module makes corrections, one makes releases, and one writes the record.
+  only src/releases may use src/changes.record_release
   only src/corrections may use src/access.gifts_to_correct, src/access.objects_to_correct
   only src/corrections may use src/access.parts_to_correct
   only src/changes may use src/access.entries_to_record, src/access.corrected_values_to_record

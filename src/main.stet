@@ -10,6 +10,7 @@
 // - A condition stops binding a part that nobody freed. clearance.stet only leaves out what the
 //   record has released, and the database's checks work that out again for themselves.
 // - Something is released off the record. A release is stored nowhere but in its entry.
+// - More is released than the curator asked for. releases.stet is proved not to record that.
 // - A part misses a condition. The database checks each new part and each new condition for that.
 // - A found part has the wrong donor or conditions. intake.stet copies those of the part that it
 //   belongs with, and never guesses which that is. The database compares the two.

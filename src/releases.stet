@@ -23,6 +23,20 @@ data Release { reason: Wording, numbers: NumberList? = none }
 Release is Json { null_is_none = false }
 
 fn release_condition(curator: Curator, edit tx: Tx, id: Int, new: Release) -> Saved<Int> {
+  // The database can't know what the curator asked for, so these say that no more is released.
+  claim before changes.record_release(_, _, reason, condition_id, extent) {
+    reason == new.reason and condition_id == id and (extent is :whole) == (new.numbers is none)
+  }
+
+  claim before changes.record_release(_, _, _, _, extent) {
+    extent is :whole or any clearance.select(_, asked) returned found {
+      new.numbers is some(given)
+        and asked == given
+        and extent is :parts(listed)
+        and listed.all(part => found.has(part))
+    }
+  }
+
   condition = error.found(conditions.find(edit tx, id))
   wanted = new.numbers else {
     if condition.is_released { fail changes.unchanged() }
