@@ -1,8 +1,10 @@
 # Notes
 
 ## Open questions
-- **Does a whole release count as freeing a part that was already free?** For now it doesn't. That
-  part's `GET /changes?number=` has only the earlier release, and its gift's number has both.
+- **May things that have to stay together come back from a loan separately?** For now they may not,
+  since the rest would be on loan without them, against rule 4. Such a return gets 409 `blocked`.
+  If a borrower has already sent one back, it shows as away until the others follow, or until a
+  curator frees it of the condition.
 
 ## What must always hold
 1. A catalog number is never given out twice, even after a disposal.
@@ -24,16 +26,23 @@
 11. Nothing is corrected or released without an entry that says who, when, why and what it was
     before. No entry is ever changed or lost, so no release is undone.
 12. A correction never changes a number, a part's gift or its conditions.
+13. A part that was lent is never shown in store before its return is recorded.
+14. A return never affects another loan, an exhibit or a disposal.
+15. A loan always shows all that it took, and each of those is either still out or in exactly one
+    return.
 
 ## Other rules
 - Nobody sees anything without an account, since a donor may be anonymous in the credit line.
 - A change that the database had already begun when its token was replaced may still be saved. It
   counts as having come first.
-- A correction's field or a release's `numbers` may be left out, but gets 400 if it's null. So a
-  client's slip can't release a whole condition. A correction with no field gets `unchanged`.
+- A correction's field, or a release's or a return's `numbers`, may be left out, but gets 400 if
+  it's null. So a client's slip can't release a whole condition or end a loan. A correction with no
+  field gets `unchanged`.
 - A correction is only checked for `past_date` if it gives `received_on`, even as the same day.
 - A condition isn't `is_released` just because each of its parts has been freed. It still binds a
   part that's recorded later, still counts for `past_date`, and can still be wholly released.
+- A whole release doesn't count as freeing a part that was already free. That part's
+  `GET /changes?number=` has only the earlier release, and its gift's number has both.
 - Entries are numbered from 1, with no gaps, in the order that they took effect.
 - Days are those of UTC. `received_on` may be up to a day ahead and `due_on` a day behind, for a
   museum in another time zone. A year has four digits.
@@ -59,12 +68,16 @@
   if the condition or the thing was recorded after that disposal.
 - A split leaves its object at least one part that isn't disposed of. A set takes parts from two or
   more objects. To add to a set, form a new one.
-- A loan or an exhibit begins when it's recorded, and ends for all of its parts at once. An overdue
-  loan is still a loan. Nothing can be booked ahead.
+- A loan or an exhibit begins when it's recorded. An exhibit ends for all of its parts at once, and
+  a loan when its last part is back. An overdue loan is still a loan. Nothing can be booked ahead.
+- A return only has to keep together what's still out on its own loan, even under a condition that
+  was recorded since. No other kind of condition stops one, and all that's out can always come back.
+- A return on a loan that has ended gets `closed`, even if one of its numbers was never issued.
 - A 409's `code` is the first of these that applies: `closed`, `other_gift`, `mixed_set`,
-  `empty_number`, `other_object`, `one_object`, `blocked`, `whole_object`, `unclear_conditions`,
-  `unconfirmed`, `unchanged`. The `details` of `empty_number` are those numbers. Those of `blocked`
-  have the statuses first, and then the conditions in the order that they were recorded.
+  `empty_number`, `not_on_loan`, `other_object`, `one_object`, `blocked`, `whole_object`,
+  `unclear_conditions`, `unconfirmed`, `unchanged`. The `details` of `empty_number` and
+  `not_on_loan` are those numbers, once each. Those of `blocked` have the statuses first, and then
+  the conditions in the order that they were recorded.
 - Any curator completes or withdraws a proposal. A disposal is checked again when it's completed.
 - `to_confirm`, `confirmed` and the `details` of `unconfirmed` are in the order that the conditions
   were recorded. A list of disposals shows `confirmed`, but not `to_confirm`.
