@@ -496,3 +496,23 @@ test "an older register has nothing released, until a curator releases it" {
     expect scene.post_completion(2).text_at("state") == "disposed"
   })
 }
+
+// That pair was lent and came back, and then it was lent again.
+const older_loans: Sql = """
+  insert into hold (state, opened_on, closed_on)
+    values ('returned', '2027-02-02', '2027-02-03'), ('on_loan', '2027-02-04', null);
+  insert into held_part (hold_id, part_id, number, is_active) values
+    (1, 2, '2027.1.1.2', false), (1, 1, '2027.1.1.1', false),
+    (2, 1, '2027.1.1.1', true), (2, 2, '2027.1.2.1', true);
+  insert into loan values (1, 'County Hall', '2027-02-10'), (2, 'The school', '2027-02-20')
+  """
+
+test "a loan that an older build took back has one return, of everything, on the day it closed" {
+  test_db.run(program.main, Migrations.steps[..30], inserts: [older_rows, older_loans], () => {
+    (returned, open) = (scene.curator().get("/loans/1"), scene.curator().get("/loans/2"))
+    expect returned.json_at("returns")
+      == `[{"on":"2027-02-03","parts":["2027.1.1.2","2027.1.1.1"]}]`
+    expect returned.json_at("still_out") == "[]" and open.json_at("returns") == "[]"
+    expect open.json_at("still_out") == `["2027.1.1.1","2027.1.2.1"]`
+  })
+}

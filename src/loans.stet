@@ -1,5 +1,6 @@
 // The curator lends things out. They're away until their return is recorded, even if it's overdue.
 import error
+import format
 import json { Json }
 import sql { Row }
 import time { Date }
@@ -10,7 +11,7 @@ import ./access { Curator, Volunteer }
 import ./clearance
 import ./fields { Day, Name, Paging }
 import ./holds { Filter, State, WithParts }
-import ./numbers { NumberList }
+import ./numbers { Number, NumberList }
 import ./replies { Saved, saved }
 
 pub fn add_routes(edit router: http.Router<access.Token>) {
@@ -29,16 +30,31 @@ data Loan is Json, Row {
   closed_on: Date?,
 }
 
+data Return is Json, Row { on: Date, parts: List<Number> }
+
+// A loan as it's shown singly.
+data InFull is Json { loan: format.Flat<Loan>, still_out: List<Number>, returns: List<Return> }
+
 fn all_loans() -> sql.Rows<Loan> {
   "select * from {access.loans()} join {access.holds()} using (id)"
 }
 
-fn find(edit tx: Tx, id: Int) -> WithParts<Loan>? {
+fn find(edit tx: Tx, id: Int) -> WithParts<InFull>? {
   loan = try tx.find<Loan>(all_loans(), id)
-  holds.with_parts(edit tx, id, loan)
+  still_out = tx.all<Number>(
+    "select number from {access.held_parts()} where hold_id = {id} and is_active order by id"
+  )
+
+  returns = tx.all<Return>("""
+    select hold.closed_on as "on", array_agg(held_part.number order by held_part.id) as parts
+    from {access.held_parts()} join {access.holds()} on hold.id = held_part.hold_id
+    where hold.id = {id} and hold.closed_on is not null group by hold.closed_on
+    """)
+
+  holds.with_parts(edit tx, id, InFull { loan: format.Flat(loan), still_out, returns })
 }
 
-fn show(_: Volunteer, edit tx: Tx, id: Int) -> WithParts<Loan> { error.found(find(edit tx, id)) }
+fn show(_: Volunteer, edit tx: Tx, id: Int) -> WithParts<InFull> { error.found(find(edit tx, id)) }
 
 fn list(_: Volunteer, edit tx: Tx, filter: Filter, paging: Paging) -> Page<Loan> {
   var rows = all_loans()

@@ -64,3 +64,18 @@ test "when one thing is lent to several borrowers at once, only one gets it" {
     expect tasks.map_index(3, _ => lend([doll]).status()).sorted() == [201, 409, 409]
   })
 }
+
+test "a loan that's shown singly has what's still out and what has come back, and a list doesn't" {
+  with_server(() => {
+    teapot = add_object(add_gift("Ada"), "Teapot", ["pot", "lid"])
+    loan = lend(["{teapot}.2", teapot])
+    parts = `["2027.1.1.2","2027.1.1.1"]`
+    expect loan.json_at("still_out") == parts and loan.json_at("returns") == "[]"
+
+    returned = curator().post("/loans/1/return", "")
+    expect returned.json_at("parts") == parts and returned.json_at("still_out") == "[]"
+    expect returned.json_at("returns") == "[\{\"on\":\"2027-03-01\",\"parts\":{parts}}]"
+    expect curator().get("/loans/1").body == returned.body
+    expect curator().get("/loans").json_at("items.0").ends_with(`"closed_on":"2027-03-01"}`)
+  })
+}
