@@ -10,6 +10,7 @@ limits src/main.stet
   only src/numbers may use src/access.numbers_to_issue
   only src/labels may use src/access.labels_to_attach, src/access.labels_to_retire
   only src/holds may use src/access.holds_to_manage, src/access.held_parts_to_manage
+  only src/holds may use src/access.early_returns_to_record
 
   // The library's callers aren't checked again in a route's transaction, so their token may have
   // ended by then.

@@ -180,6 +180,16 @@ Loans is tables.Shared { name = "loan" }
 pub fn loans() -> sql.Rows<Loans> { Loans.rows().read_only() }
 pub fn loans_to_manage(_: Curator) -> sql.Writable<Loans, sql.Everyone> { Loans.rows() }
 
+// The returns that left part of a loan out. A loan's last return is the closing of its hold.
+pub type EarlyReturns {}
+EarlyReturns is tables.Shared { name = "early_return" }
+
+pub fn early_returns() -> sql.Rows<EarlyReturns> { EarlyReturns.rows().read_only() }
+
+pub fn early_returns_to_record(_: Curator) -> sql.Writable<EarlyReturns, sql.Everyone> {
+  EarlyReturns.rows()
+}
+
 pub type Exhibits {}
 Exhibits is tables.Shared { name = "exhibit" }
 

@@ -7,7 +7,7 @@ import server/db { Tx }
 import ./access
 import ./conditions
 import ./fields
-import ./labels
+import ./labels { Link }
 import ./numbers { Number }
 import ./replies
 import ./rules { Action, Cleared, Part, Refusal, Restriction }
@@ -15,6 +15,27 @@ import ./rules { Action, Cleared, Part, Refusal, Restriction }
 // Returns the parts that these numbers name, once each and in order. A part's number names that
 // part, even if it's a former one. A gift's or an object's names what's still in it.
 pub fn select(edit tx: Tx, wanted: [Number]) -> List<Part> {
+  (named, parts) = find_named(edit tx, wanted)
+  Set.of(named.map(link => link.part_id)).map(id => copy parts[id])
+}
+
+// Returns those of a loan's parts that are still `out` and that these numbers name. Fails with 409
+// if a number names none of them.
+pub fn select_lent(edit tx: Tx, wanted: [Number], out: Set<Int>) -> Set<Int> {
+  (named, _) = find_named(edit tx, wanted)
+  lent = named.filter(link => out.has(link.part_id))
+  strays = Set.of(wanted).difference(Set.of(lent.map(link => copy link.number)))
+  if not strays.is_empty() {
+    problem =
+      error.conflict("some numbers name nothing that's out on this loan", code: "not_on_loan")
+    fail replies.with_details(problem, strays.keys())
+  }
+
+  Set.of(lent.map(link => link.part_id))
+}
+
+// Returns a link from each number to each part that it names, and the parts by their ids.
+fn find_named(edit tx: Tx, wanted: [Number]) -> (List<Link>, Map<Int, Part>) {
   levels = numbers.levels_of(edit tx, wanted)
   links = labels.links(edit tx, wanted)
   parts = Map.of(load(edit tx, links.map(link => link.part_id)), part => (part.id, copy part))
@@ -29,7 +50,7 @@ pub fn select(edit tx: Tx, wanted: [Number]) -> List<Part> {
     fail replies.with_details(problem, empty.keys())
   }
 
-  Set.of(named.map(link => link.part_id)).map(id => copy parts[id])
+  (named, parts)
 }
 
 pub fn load(edit tx: Tx, part_ids: [Int]) -> List<Part> {

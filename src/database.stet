@@ -551,5 +551,46 @@ pub Migrations is db.Schema {
             select 1 from entry where entry.condition_id = condition.id and entry.is_whole))
         """,
     ),
+    // A return that leaves part of a loan out. The last return is the closing of the hold, as it
+    // always was, so its parts have no `return_id` and older loans need no rows here.
+    db.step(
+      "create_early_return",
+      """
+        create table early_return (
+          id bigserial primary key,
+          loan_id bigint not null references loan,
+          made_on date not null,
+          unique (loan_id, id))
+        """,
+    ),
+    db.step(
+      "add_held_part_return",
+      """
+        alter table held_part add column return_id bigint,
+          add constraint return_is_of_its_own_loan
+            foreign key (hold_id, return_id) references early_return (loan_id, id)
+        """,
+    ),
+    db_rules.on_update("early_return_never_changes", "early_return", "false"),
+    db_rules.on_insert(
+      "early_return_leaves_something_out",
+      "early_return",
+      "exists (select 1 from held_part where hold_id = new.loan_id and is_active)",
+    ),
+    // An older build ends a loan by updating all of its parts, so one that's back may be left as
+    // is.
+    db_rules.on_update(
+      "part_is_freed_by_return_or_closing",
+      "held_part",
+      """
+        not new.is_active
+          and new.hold_id = old.hold_id and new.part_id = old.part_id and new.number = old.number
+          and (old.is_active or new.return_id is not distinct from old.return_id)
+          and (new.return_id is not null or exists (
+            select 1 from hold
+            where hold.id = new.hold_id and hold.state in ('returned', 'closed', 'withdrawn')))
+        """,
+    ),
+    db_rules.drop("part_is_freed_with_its_hold"),
   ]
 }

@@ -275,13 +275,60 @@ test "a held part can't be promised again, freed or regrouped" {
     part_id = each(1, 2)
     expect_refusal("one_active_hold", hold_part("on_exhibit", part_id))
     expect_refusal("hold_closes_once", ["update hold set state = 'withdrawn' where id = 1"])
-    expect_refusal("part_is_freed_with_its_hold", ["update held_part set is_active = false"])
+    expect_refusal("part_is_freed_by_return_or_closing", ["update held_part set is_active = false"])
     expect_refusal("held_part_is_kept", ["delete from held_part"])
     expect_refusal("held_part_is_not_regrouped", [
       "insert into catalog_number values ('2027.1.1.3', '2027.1.1', 3, 'part')",
       "update label set is_current = false where part_id = 2",
       "insert into label (number, object, part_id) values ('2027.1.1.3', '2027.1.1', 2)",
     ])
+  })
+}
+
+// Adds an early return to a loan, and has it free these parts.
+fn return_early(loan_id: Int, part_ids: List<Int>, day: Str = "2027-03-01") -> List<Statement> {
+  [
+    "insert into early_return values (99, {loan_id}, {day}::text::date)",
+    "update held_part set is_active = false, return_id = 99 where part_id = any({part_ids})",
+  ]
+}
+
+test "an early return frees nothing of another loan, an exhibit or a disposal" {
+  with_server(() => {
+    box = add_object(add_gift("Ada"), "Box", ["a", "b", "c", "d", "e"])
+    _ = (lend(["{box}.1", "{box}.2"]), lend(["{box}.3"]))
+    _ = (scene.exhibit(["{box}.4"]), propose(["{box}.5"]))
+    for id in 3..=5 {
+      expect_refusal("return_is_of_its_own_loan", return_early(1, [id]))
+    }
+
+    expect_refusal("early_return_loan_id_fkey", return_early(3, [4]))
+    expect_refusal("early_return_leaves_something_out", return_early(1, [1, 2]))
+    commit(return_early(1, [1]))
+  })
+}
+
+test "a return can't be changed or undone, and a part is only in one" {
+  with_server(() => {
+    box = add_object(add_gift("Ada"), "Box", ["a", "b", "c"])
+    _ = (lend([box]), scene.post_return(1, ["{box}.1"]))
+    rule = "part_is_freed_by_return_or_closing"
+    expect_refusal("early_return_never_changes", ["update early_return set made_on = '2027-01-01'"])
+    expect_refusal("return_is_of_its_own_loan", ["delete from early_return"])
+    expect_refusal(rule, return_early(1, [1]))
+    expect_refusal(rule, ["update held_part set is_active = true where part_id = 1"])
+    expect_refusal(rule, ["update held_part set number = '2027.1.1.2' where part_id = 1"])
+
+    // This is how an older build, which may still be serving, ends the loan.
+    commit([
+      "update hold set state = 'returned', closed_on = '2027-03-02'",
+      "update held_part set is_active = false",
+    ])
+
+    expect scene.returns(scene.curator().get("/loans/1"))
+      == ["2027-03-01 {box}.1", "2027-03-02 {box}.2 {box}.3"]
+    expect_refusal(rule, ["update held_part set return_id = 1"])
+    expect_refusal(rule, ["update held_part set return_id = null"])
   })
 }
 
@@ -435,9 +482,18 @@ const older_rows: Sql = """
   insert into coverage values ('2027.1', 1, 1), ('2027.1', 1, 2)
   """
 
+// Starts the server on these rows, in the tables as they were before add_label_retired_on. Each
+// later migration takes about 0.2 s of the scene's time, and `run` only waits 10 s for all of them.
+fn with_older_register(inserts: [Sql], steps: fn()) {
+  test_db.run(program.main, Migrations.steps[..30], autostart: false, inserts: inserts, () => {
+    scenarios.start([])
+    expect scenarios.becomes_true(1m, () => scene.curator().get("/healthz").end is :status(200))
+    steps()
+  })
+}
+
 test "a register that an older build saved keeps its conditions through the migrations" {
-  older_steps = Migrations.steps[..30]  // These are the ones before add_label_retired_on.
-  test_db.run(program.main, older_steps, inserts: [older_rows], () => {
+  with_older_register([older_rows], () => {
     lid = scene.issued(scene.curator().post("/objects/2027.1.1/parts", `{"name":"lid"}`))
     expect scene.obstacles(scene.make_set([lid, "2027.1.1.2"]))
       == ["no_regrouping 2027.1.2.1 {lid}"]
@@ -457,7 +513,7 @@ const older_disposals: Sql = """
   """
 
 test "an older build's disposal has confirmed nothing, and its proposal needs confirming" {
-  test_db.run(program.main, Migrations.steps[..30], inserts: [older_rows, older_disposals], () => {
+  with_older_register([older_rows, older_disposals], () => {
     completed = scene.curator().get("/disposals/1")
     expect completed.json_at("confirmed") == "[]" and completed.json_at("to_confirm") == "[]"
     expect scene.post_completion(2).text_at("code") == "unconfirmed"
@@ -472,7 +528,7 @@ const older_slip: Sql = """
   """
 
 test "an older condition that ended before its gift came stays, and a found part takes it on" {
-  test_db.run(program.main, Migrations.steps[..30], inserts: [older_rows, older_slip], () => {
+  with_older_register([older_rows, older_slip], () => {
     lid = scene.issued(scene.post_part("2027.1.1", "lid"))
     expect scene.condition_ids(lid) == [1, 2]
     expect scene.look_up(lid).text_at("conditions.1.until") == "2007-01-01"
@@ -480,7 +536,7 @@ test "an older condition that ended before its gift came stays, and a found part
 }
 
 test "a gift with such a condition can be corrected, unless that gives a later day" {
-  test_db.run(program.main, Migrations.steps[..30], inserts: [older_rows, older_slip], () => {
+  with_older_register([older_rows, older_slip], () => {
     expect scene.correct("2027.1", [("donor", "Ada Hale")]).status() == 201
     expect scene.correct("2027.1", [("received_on", "2027-02-01")]).text_at("code") == "past_date"
     expect scene.correct("2027.1", [("received_on", "2007-01-01")]).status() == 201
@@ -488,7 +544,7 @@ test "a gift with such a condition can be corrected, unless that gives a later d
 }
 
 test "an older register has nothing released, until a curator releases it" {
-  test_db.run(program.main, Migrations.steps[..30], inserts: [older_rows, older_disposals], () => {
+  with_older_register([older_rows, older_disposals], () => {
     expect scene.curator().get("/changes").json_at("items") == "[]"
     expect scene.part_at("2027.1.2.1").released_ids == []
     expect scene.look_up("2027.1").json_at("conditions.1.is_released") == "false"
@@ -508,11 +564,12 @@ const older_loans: Sql = """
   """
 
 test "a loan that an older build took back has one return, of everything, on the day it closed" {
-  test_db.run(program.main, Migrations.steps[..30], inserts: [older_rows, older_loans], () => {
+  with_older_register([older_rows, older_loans], () => {
     (returned, open) = (scene.curator().get("/loans/1"), scene.curator().get("/loans/2"))
     expect returned.json_at("returns")
       == `[{"on":"2027-02-03","parts":["2027.1.1.2","2027.1.1.1"]}]`
     expect returned.json_at("still_out") == "[]" and open.json_at("returns") == "[]"
     expect open.json_at("still_out") == `["2027.1.1.1","2027.1.2.1"]`
+    expect scene.returns(scene.post_return(2, ["2027.1.1.2"])) == ["2027-03-01 2027.1.2.1"]
   })
 }

@@ -50,13 +50,41 @@ pub fn place(curator: Curator, edit tx: Tx, cleared: Cleared) -> Int {
 
 data HeldPart is Row { hold_id: Int, part_id: Int, number: Number }
 
-// Frees all of a hold's parts. Fails with 409 unless its state is `from`.
+// Frees all that a hold still has. Fails with 409 unless its state is `from`.
 pub fn release(curator: Curator, edit tx: Tx, id: Int, from: State, to: State) {
   must_be(edit tx, id, from)
   close(curator, edit tx, id, to, fields.today(), confirmed: [])
-  tx.execute(
-    "update {access.held_parts_to_manage(curator)} set is_active = false where hold_id = {id}"
+  tx.execute("""
+    update {access.held_parts_to_manage(curator)} set is_active = false
+    where hold_id = {id} and is_active
+    """)
+}
+
+// Frees those of a loan's parts that `wanted` names. That ends the loan if it leaves none out.
+pub fn take_back(curator: Curator, edit tx: Tx, id: Int, wanted: [Number]) {
+  must_be(edit tx, id, :on_loan)
+  out = Set.of(
+    tx.all<Int>("select part_id from {access.held_parts()} where hold_id = {id} and is_active")
   )
+
+  back = clearance.select_lent(edit tx, wanted, out)
+  if back.has_all(out) {
+    return release(curator, edit tx, id, from: :on_loan, to: :returned)
+  }
+
+  release_early(curator, edit tx, id, back, fields.today())
+}
+
+fn release_early(curator: Curator, edit tx: Tx, id: Int, part_ids: Set<Int>, day: Date) {
+  return_id = row.required(tx.execute_one<Int>("""
+    insert into {access.early_returns_to_record(curator)} (loan_id, made_on)
+    values ({id}, {day}) returning id
+    """))
+
+  tx.execute("""
+    update {access.held_parts_to_manage(curator)} set is_active = false, return_id = {return_id}
+    where hold_id = {id} and part_id = any({part_ids})
+    """)
 }
 
 // This asks the rules again, since a condition or a part may have been recorded after the proposal.

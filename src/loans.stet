@@ -45,10 +45,16 @@ fn find(edit tx: Tx, id: Int) -> WithParts<InFull>? {
     "select number from {access.held_parts()} where hold_id = {id} and is_active order by id"
   )
 
+  // What came back in no early return did so as the loan closed, and a null sorts last.
   returns = tx.all<Return>("""
-    select hold.closed_on as "on", array_agg(held_part.number order by held_part.id) as parts
-    from {access.held_parts()} join {access.holds()} on hold.id = held_part.hold_id
-    where hold.id = {id} and hold.closed_on is not null group by hold.closed_on
+    select coalesce(early_return.made_on, hold.closed_on) as "on",
+      array_agg(held_part.number order by held_part.id) as parts
+    from {access.held_parts()}
+    join {access.holds()} on hold.id = held_part.hold_id
+    left join {access.early_returns()} on early_return.id = held_part.return_id
+    where hold.id = {id} and not held_part.is_active
+      and coalesce(early_return.made_on, hold.closed_on) is not null
+    group by early_return.id, "on" order by early_return.id
     """)
 
   holds.with_parts(edit tx, id, InFull { loan: format.Flat(loan), still_out, returns })
@@ -79,8 +85,26 @@ fn open_loan(curator: Curator, edit tx: Tx, new: NewLoan) -> Saved<Int> {
   saved(id)
 }
 
-fn take_back(curator: Curator, edit tx: Tx, id: Int) -> Saved<Int> {
+data Returning { numbers: NumberList? = none }
+
+// A return can't be undone, so a null isn't taken to ask for everything.
+Returning is Json { null_is_none = false }
+
+// The body may be left out.
+fn take_back(
+  curator: Curator,
+  edit tx: Tx,
+  id: Int,
+  body: http.Body,
+  returning: http.Later<Returning>,
+) -> Saved<Int> {
+  asked = if body.bytes.is_empty() { Returning {} } else { returning.read() }
   _ = error.found(tx.find<Loan>(all_loans(), id))
-  holds.release(curator, edit tx, id, from: :on_loan, to: :returned)
+  if asked.numbers is some(wanted) {
+    holds.take_back(curator, edit tx, id, wanted)
+  } else {
+    holds.release(curator, edit tx, id, from: :on_loan, to: :returned)
+  }
+
   saved(id)
 }

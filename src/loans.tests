@@ -1,8 +1,9 @@
 import keys
 import tasks
-import server/scenarios { day, kill, start, wait }
+import server/scenarios { Reply, day, kill, move_clock, start, wait }
 import ./scene {
-  add_condition, add_gift, add_object, curator, lend, obstacles, part_at, with_server,
+  add_condition, add_gift, add_object, curator, lend, obstacles, part_at, returns, post_return,
+  with_server,
 }
 
 with scenarios, Keys, keys.KeyChecks = scene.fake_keys()
@@ -77,5 +78,103 @@ test "a loan that's shown singly has what's still out and what has come back, an
     expect returned.json_at("returns") == "[\{\"on\":\"2027-03-01\",\"parts\":{parts}}]"
     expect curator().get("/loans/1").body == returned.body
     expect curator().get("/loans").json_at("items.0").ends_with(`"closed_on":"2027-03-01"}`)
+  })
+}
+
+// Returns a refusal's status, code and details.
+fn refusal(reply: Reply) -> Text {
+  "{reply.status()} {reply.text_at("code")} {reply.json_at("details")}"
+}
+
+fn whereabouts(number: Str) -> (Text, Int?) {
+  part = part_at(number)
+  (part.status, part.hold_id)
+}
+
+test "a loan comes back a few things at a time, while what's back is regrouped and lent again" {
+  with_server(() => {
+    gift = add_gift("Ada", "2026-05-01")
+    _ = add_object(gift, "Teacup", ["cup", "saucer", "spoon"])
+    _ = (add_object(gift, "Tray"), add_object(gift, "Jug"))
+    all_four = `["2026.1.1.1","2026.1.1.2","2026.1.1.3","2026.1.2.1"]`
+    lent = lend(["2026.1.1", "2026.1.2"], due_on: "2099-01-01")
+    expect lent.json_at("still_out") == all_four and lent.json_at("returns") == "[]"
+
+    // The tray comes back.
+    first = post_return(1, ["2026.1.2"])
+    expect first.text_at("state") == "on_loan" and not first.contains("closed_on")
+    expect first.json_at("parts") == all_four and returns(first) == ["2027-03-01 2026.1.2.1"]
+    expect first.json_at("still_out") == `["2026.1.1.1","2026.1.1.2","2026.1.1.3"]`
+    expect whereabouts("2026.1.2.1") == ("in_store", none)
+    expect whereabouts("2026.1.1.1") == ("on_loan", some(1))
+
+    // Refusals change nothing.
+    expect refusal(post_return(1, ["2026.1.3", "2026.1.1.1", "2026.1.2"]))
+      == `409 not_on_loan ["2026.1.3","2026.1.2"]`
+    expect refusal(post_return(1, ["2026.9"])) == `400 unknown_number ["2026.9"]`
+    for body in [`{"numbers":[]}`, `{"numbers":null}`, `{"number":["2026.1.1.1"]}`, "null"] {
+      expect curator().post("/loans/1/return", body).status() == 400
+    }
+
+    expect post_return(1, ["2026.1.1.1"], by: scene.add_account("val", "volunteer")).status() == 403
+    expect post_return(99, ["2026.1.1.1"]).status() == 404
+    expect curator().get("/loans/1").body == first.body
+    expect whereabouts("2026.1.1.1") == ("on_loan", some(1))
+
+    // The tray joins a set, which goes out on another loan.
+    expect scene.issued(scene.make_set(["2026.1.2", "2026.1.3"])) == "2026.1.4"
+    expect lend(["2026.1.4"], due_on: "2099-01-01").int_at("id") == 2
+    expect curator().get("/loans/1").body == first.body
+    expect refusal(post_return(1, ["2026.1.4.1"])) == `409 not_on_loan ["2026.1.4.1"]`
+    expect refusal(post_return(1, ["2026.1.2"])) == `409 empty_number ["2026.1.2"]`
+
+    second = post_return(1, ["2026.1.1.3", "2026.1.1.1", "2026.1.1.3"])
+    expect returns(second) == returns(first) + ["2027-03-01 2026.1.1.1 2026.1.1.3"]
+    expect second.json_at("still_out") == `["2026.1.1.2"]`
+    expect curator().get("/loans?state=on_loan").int_at("items.size") == 2
+
+    // The gift's number only brings back what's out on this loan.
+    third = post_return(1, ["2026.1"])
+    expect returns(third) == returns(second) + ["2027-03-01 2026.1.1.2"]
+    expect third.text_at("state") == "returned" and third.text_at("closed_on") == "2027-03-01"
+    expect third.json_at("still_out") == "[]" and third.json_at("parts") == all_four
+    for part in ["2026.1.4.1", "2026.1.4.2"] { expect whereabouts(part) == ("on_loan", some(2)) }
+    for again in [post_return(1, ["2026.1.1.1"]), post_return(1)] {
+      expect again.status() == 409 and again.text_at("code") == "closed"
+    }
+
+    expect returns(post_return(2, ["2026.1.3.1"])) == ["2027-03-01 2026.1.4.2"]
+    last = post_return(2)
+    expect returns(last) == ["2027-03-01 2026.1.4.2", "2027-03-01 2026.1.4.1"]
+    expect last.text_at("state") == "returned"
+    expect curator().get("/changes").json_at("items") == "[]"
+  })
+}
+
+test "each return keeps its own day, and lists its parts in the loan's order" {
+  with_server(() => {
+    box = add_object(add_gift("Ada"), "Box", ["a", "b", "c", "d"])
+    _ = lend(["{box}.4", "{box}.3", box])
+    early = post_return(1, ["{box}.1", "{box}.3"])
+    expect early.json_at("still_out") == `["2027.1.1.4","2027.1.1.2"]`
+
+    move_clock(day * 2)
+    last = curator().post("/loans/1/return", each("", `{}`, `{"numbers":["2027.1.1"]}`))
+    expect returns(last) == ["2027-03-01 {box}.3 {box}.1", "2027-03-03 {box}.4 {box}.2"]
+    expect last.text_at("closed_on") == "2027-03-03"
+  })
+}
+
+test "a return's codes come in order, and name each number once" {
+  with_server(() => {
+    (gift, empty) = (add_gift("Ada"), add_gift("Ben"))
+    (cup, doll) = (add_object(gift, "Cup"), add_object(gift, "Doll"))
+    _ = (lend([cup]), scene.exhibit([doll]))
+    expect refusal(post_return(1, [doll, empty])) == `409 empty_number ["2027.2"]`
+    expect refusal(post_return(1, [doll, cup, doll])) == `409 not_on_loan ["2027.1.2"]`
+    expect post_return(2, [doll]).status() == 404
+    expect post_return(1, [gift]).text_at("state") == "returned"
+    expect post_return(1, [each(empty, "2027.9")]).text_at("code") == "closed"
+    expect whereabouts("{doll}.1") == ("on_exhibit", some(2))
   })
 }

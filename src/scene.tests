@@ -101,6 +101,21 @@ pub fn lend(numbers: List<Text>, due_on: Str = "2028-01-01") -> Reply {
   curator().post("/loans", body.finish())
 }
 
+// With no `numbers`, this sends no body.
+pub fn post_return(id: Int, numbers: List<Text>? = none, by: TestClient? = none) -> Reply {
+  body = numbers.map(listed => json.object().put("numbers", listed).finish()) else ""
+  (by else curator()).post("/loans/{id}/return", body)
+}
+
+pub data ShownReturn is Json { on: Text, parts: List<Text> }
+
+// Returns the day of each of a loan's returns, followed by its parts.
+pub fn returns(loan: Reply) -> List<Text> {
+  expect loan.status() == 200
+  found = json.decode<List<ShownReturn>>(loan.json_at("returns"))
+  found.map(made => "{made.on} {made.parts.join(" ")}")
+}
+
 pub fn exhibit(numbers: List<Text>) -> Reply {
   curator()
     .post("/exhibits", json.object().put("title", "Tea time").put("numbers", numbers).finish())
