@@ -29,6 +29,6 @@ limits src/main.stet
   only src/changes may use src/access.released_parts_to_record
 
   // The rules only know what they're told, so one module loads the conditions and asks them.
-  only src/clearance may use src/rules.clear
+  only src/clearance may use src/rules.clear, src/rules.clear_return
 
   nobody may use db.unchecked

@@ -10,7 +10,7 @@ import ./fields
 import ./labels { Link }
 import ./numbers { Number }
 import ./replies
-import ./rules { Action, Cleared, Part, Refusal, Restriction }
+import ./rules { Action, Cleared, ClearedReturn, Part, Refusal, Restriction }
 
 // Returns the parts that these numbers name, once each and in order. A part's number names that
 // part, even if it's a former one. A gift's or an object's names what's still in it.
@@ -65,7 +65,22 @@ pub fn load(edit tx: Tx, part_ids: [Int]) -> List<Part> {
 
 // Fails with 409, and every reason, unless `action` may be done with all of `parts` today.
 pub fn check_action(edit tx: Tx, action: Action, parts: [Part]) -> Cleared {
-  restrictions = tx.all<Restriction>("""
+  restrictions = restrictions_on(edit tx, parts.map(part => part.id))
+  rules.clear(action, parts, restrictions, fields.today()) catch refusal {
+    fail blocked(edit tx, refusal)
+  }
+}
+
+// Fails with 409 if bringing `back` those parts today would leave a companion of theirs `out`.
+pub fn check_return(edit tx: Tx, back: Set<Int>, out: Set<Int>) -> ClearedReturn {
+  restrictions = restrictions_on(edit tx, back.keys())
+  rules.clear_return(back, out, restrictions, fields.today()) catch refusal {
+    fail blocked(edit tx, refusal)
+  }
+}
+
+fn restrictions_on(edit tx: Tx, part_ids: [Int]) -> List<Restriction> {
+  tx.all<Restriction>("""
     select condition.id, condition.kind, condition.until, array(
       select coverage.part_id from {access.coverage()}
       where coverage.condition_id = condition.id and not exists (
@@ -77,15 +92,14 @@ pub fn check_action(edit tx: Tx, action: Action, parts: [Part]) -> Cleared {
     ) as part_ids
     from {conditions.unreleased()} condition
     where condition.id in (
-      select condition_id from {access.coverage()} where part_id = any({parts.map(part => part.id)}))
+      select condition_id from {access.coverage()} where part_id = any({part_ids}))
     order by condition.id
     """)
+}
 
-  rules.clear(action, parts, restrictions, fields.today()) catch refusal {
-    problem =
-      error.conflict("a condition, loan, exhibit or disposal is in the way", code: "blocked")
-    fail replies.with_details(problem, obstacles(edit tx, refusal))
-  }
+fn blocked(edit tx: Tx, refusal: Refusal) -> error.Error {
+  problem = error.conflict("a condition, loan, exhibit or disposal is in the way", code: "blocked")
+  replies.with_details(problem, obstacles(edit tx, refusal))
 }
 
 // `reason` is a part's status or a condition's kind.

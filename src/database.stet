@@ -592,5 +592,32 @@ pub Migrations is db.Schema {
         """,
     ),
     db_rules.drop("part_is_freed_with_its_hold"),
+    // Of the parts that were out, no condition ties one that came back to one that still is.
+    db_rules.on_insert(
+      "early_return_keeps_things_together",
+      "early_return",
+      """
+        not exists (
+          select 1 from condition
+          where condition.id in (
+              select bound.condition_id from (
+                select coverage.condition_id, held_part.is_active
+                from held_part join coverage on coverage.part_id = held_part.part_id
+                where held_part.hold_id = new.loan_id
+                  and (held_part.is_active or held_part.return_id = new.id)
+                except all
+                select freed.condition_id, held_part.is_active
+                from held_part join released_part freed on freed.part_id = held_part.part_id
+                where held_part.hold_id = new.loan_id
+                  and (held_part.is_active or held_part.return_id = new.id)
+              ) bound
+              group by bound.condition_id
+              having bool_or(bound.is_active) and not bool_and(bound.is_active))
+            and not exists (
+              select 1 from entry where entry.condition_id = condition.id and entry.is_whole)
+            and (condition.until is null or condition.until >= new.made_on)
+            and condition.kind = 'keep_together')
+        """,
+    ),
   ]
 }

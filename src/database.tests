@@ -308,6 +308,23 @@ test "an early return frees nothing of another loan, an exhibit or a disposal" {
   })
 }
 
+test "an early return can't part things that stay together, unless the condition lets it" {
+  with_server(() => {
+    gift = add_gift("Ada")
+    box = add_object(gift, "Box", ["cup", "saucer", "spoon", "tray", "at home"])
+    _ = lend(["{box}.1", "{box}.2", "{box}.3", "{box}.4"])
+    together = ["{box}.1", "{box}.2", "{box}.3", "{box}.5"]
+    id = add_condition(gift, "keep_together", together, until: "2027-03-01")
+    _ = (add_condition(gift, "no_loan", [gift]), scene.release(id, ["{box}.3"]))
+    _ = scene.release(add_condition(gift, "keep_together", [gift]))
+    for part_ids in [[1, 3], [2, 4]] {
+      expect_refusal("early_return_keeps_things_together", return_early(1, copy part_ids))
+    }
+
+    commit(each(return_early(1, [1, 2]), return_early(1, [3]), return_early(1, [1], "2027-03-02")))
+  })
+}
+
 test "a return can't be changed or undone, and a part is only in one" {
   with_server(() => {
     box = add_object(add_gift("Ada"), "Box", ["a", "b", "c"])

@@ -12,7 +12,7 @@ import ./access { Curator }
 import ./clearance
 import ./fields
 import ./numbers { Number }
-import ./rules { Cleared }
+import ./rules { Cleared, ClearedReturn }
 
 // The states of an active hold have the names of the statuses that they give its parts.
 pub type State =
@@ -72,18 +72,18 @@ pub fn take_back(curator: Curator, edit tx: Tx, id: Int, wanted: [Number]) {
     return release(curator, edit tx, id, from: :on_loan, to: :returned)
   }
 
-  release_early(curator, edit tx, id, back, fields.today())
+  release_early(curator, edit tx, id, clearance.check_return(edit tx, back, out))
 }
 
-fn release_early(curator: Curator, edit tx: Tx, id: Int, part_ids: Set<Int>, day: Date) {
+fn release_early(curator: Curator, edit tx: Tx, id: Int, cleared: ClearedReturn) {
   return_id = row.required(tx.execute_one<Int>("""
     insert into {access.early_returns_to_record(curator)} (loan_id, made_on)
-    values ({id}, {day}) returning id
+    values ({id}, {cleared.day}) returning id
     """))
 
   tx.execute("""
     update {access.held_parts_to_manage(curator)} set is_active = false, return_id = {return_id}
-    where hold_id = {id} and part_id = any({part_ids})
+    where hold_id = {id} and part_id = any({cleared.part_ids})
     """)
 }
 

@@ -178,3 +178,40 @@ test "a return's codes come in order, and name each number once" {
     expect whereabouts("{doll}.1") == ("on_exhibit", some(2))
   })
 }
+
+test "things that stay together only come back together, until the condition ends or is released" {
+  with_server(() => {
+    gift = add_gift("Ada")
+    (pair, tray) = (add_object(gift, "Pair", ["cup", "saucer"]), add_object(gift, "Tray"))
+    id = add_condition(gift, "keep_together", [pair], until: "2027-03-01")
+    lent = lend([gift])
+    expect refusal(post_return(1, ["{pair}.1", tray]))
+      == `409 blocked [{"reason":"keep_together","condition_id":1,"parts":["2027.1.1.2"]}]`
+    expect post_return(1, ["{pair}.1", add_object(gift, "Doll")]).text_at("code") == "not_on_loan"
+    expect curator().get("/loans/1").body == lent.body
+    expect returns(post_return(1, [tray])) == ["2027-03-01 {tray}.1"]
+
+    match each(0..4) {
+      0 => move_clock(day)
+      1 => _ = scene.release(id)
+      2 => _ = scene.release(id, ["{pair}.1"])
+      else => _ = scene.release(id, ["{pair}.2"])
+    }
+
+    expect post_return(1, ["{pair}.1"]).json_at("still_out") == `["2027.1.1.2"]`
+  })
+}
+
+test "a later condition only ties together what's still out on the same loan" {
+  with_server(() => {
+    gift = add_gift("Ada")
+    box = add_object(gift, "Box", ["cup", "saucer", "back early", "elsewhere", "at home"])
+    tray = add_object(gift, "Tray")
+    _ = (lend(["{box}.1", "{box}.2", "{box}.3", tray]), lend(["{box}.4"]))
+    _ = post_return(1, ["{box}.3"])
+    _ = (add_condition(gift, "keep_together", [box]), add_condition(gift, "no_loan", [gift]))
+    expect obstacles(post_return(1, ["{box}.2"])) == ["keep_together {box}.1"]
+    expect post_return(1, [box]).json_at("still_out") == `["2027.1.2.1"]`
+    expect post_return(2, each(none, some([box]))).text_at("state") == "returned"
+  })
+}

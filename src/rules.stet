@@ -117,6 +117,29 @@ fn Restriction.breach(self, action: Action, chosen: Set<Int>, today: Date) -> Br
   if left.is_empty() { none } else { Breach { condition_id: @id, kind: @kind, part_ids: left } }
 }
 
+// Only `clear_return` makes one.
+pub check ClearedReturn { pub part_ids: Set<Int>, pub day: Date }
+
+// Decides whether the parts in `back` may come back from a loan that has `out`. Whatever is
+// elsewhere doesn't count, or a condition that was recorded later could keep a loan from ending.
+pub fn clear_return(
+  back: Set<Int>,
+  out: Set<Int>,
+  restrictions: [Restriction],
+  today: Date,
+) -> ClearedReturn {
+  breaches = restrictions.filter_map(rule => rule.breach_by_return(back, out, today))
+  if not breaches.is_empty() { fail Refusal { unavailable: [], breaches } }
+  ClearedReturn { part_ids: copy back, day: today }
+}
+
+// What stays out is in effect a smaller loan, so it has to have all or none of the lent companions.
+fn Restriction.breach_by_return(self, back: Set<Int>, out: Set<Int>, today: Date) -> Breach? {
+  if @kind is not :keep_together { return none }
+  lent = Restriction { ..self, part_ids: @part_ids.filter(id => out.has(id)) }
+  lent.breach(:lend, back, today)
+}
+
 // ## The rules in the museum's words
 // These don't use Action's table, so that a slip in that can't change them too.
 
