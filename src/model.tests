@@ -4,7 +4,7 @@ import json { Json }
 import keys
 import time { Date }
 import server/scenarios { Reply, move_clock }
-import ./scene { add_gift, curator, issued, look_up, part_at, with_server }
+import ./scene { ShownReturn, add_gift, curator, issued, look_up, part_at, with_server }
 
 with scenarios, Keys, keys.KeyChecks = scene.fake_keys()
 
@@ -25,6 +25,9 @@ type Hint = unsaid | picked_thing | any_number(Pick)
 // What a curator confirms, of all the conditions that have been recorded.
 type Confirms = nothing | everything | all_but(Pick)
 
+// What a return's numbers are picked from. Few of all the numbers are on any one loan.
+type Among = its_parts | all_numbers
+
 // What a corrected value becomes. These are the titles and names that things start with.
 table Word  | text: Str {
   pair      | "Pair"
@@ -40,6 +43,7 @@ type Step =
   | exhibit(Picks)
   | propose(Picks)
   | release(Pick)
+  | take_back(Pick, Picks, Among)
   | complete(Pick, Confirms)
   | split(Picks)
   | form_set(Picks)
@@ -48,7 +52,7 @@ type Step =
   | lift(Pick, Picks?)  // This releases a condition, and `release` ends a hold.
 
 // Every run is long, since the hard cases take several steps to set up.
-type Steps = [Step; 48]
+type Steps = [Step; 52]
 
 // `numbers` has the current one last. `hold` is the id of its loan, exhibit or disposal, if it has
 // one.
@@ -73,7 +77,15 @@ data Promise {
 
 // An entry in the record. `about` is what it corrected, or the gift of the condition it released.
 data Noted { id: Int, is_release: Bool, about: Text, body: Text }
-data Hold { id: Int, path: Text, release_by: Text, confirmed: List<Int> = [] }
+
+data Hold {
+  id: Int,
+  path: Text,
+  release_by: Text,
+  took: Map<Int, Text>,  // Each thing's number at the time, by its index.
+  returns: List<ShownReturn> = [],
+  confirmed: List<Int> = [],
+}
 
 data Model {
   issued: List<Text> = [],
@@ -282,7 +294,8 @@ fn Model.hold(edit self, reply: Reply, numbers: [Text], ban: Wish) {
   id = reply.int_at("id")
   expect reply.json_at("parts") == json.encode(@numbers_of(chosen))
   expect reply.text_at("opened_on") == date_of(@today)
-  @holds.push(Hold { id, path: "/{path}/{id}", release_by })
+  took = Map.of(chosen, index => (index, @things[index].number()))
+  @holds.push(Hold { id, path: "/{path}/{id}", release_by, took })
   for index in chosen {
     @things[index] = Thing { ..@things[index], status, hold: id }
   }
@@ -302,8 +315,34 @@ fn Model.to_confirm(self, hold_id: Int) -> List<Int> {
 
 data ShownWording is Json { id: Int, wording: Text }
 
-// If `reply` shows a disposal, this checks what it has to confirm and what it has confirmed.
+fn Model.still_out(self, loan: Hold) -> List<Int> {
+  loan.took.keys().filter(index => @things[index].hold == some(loan.id))
+}
+
+fn Model.expect_same_loan(self, reply: Reply, loan: Hold) {
+  out = @still_out(loan).map(index => copy loan.took[index])
+  expect reply.json_at("parts") == json.encode(loan.took.values())
+  expect reply.json_at("still_out") == json.encode(out)
+  expect reply.json_at("returns") == json.encode(loan.returns)
+  if out.is_empty() {
+    expect reply.text_at("state") == "returned"
+    expect reply.text_at("closed_on") == loan.returns[loan.returns.size - 1].on
+  } else {
+    expect reply.text_at("state") == "on_loan" and not reply.contains("closed_on")
+  }
+
+  // All that it took is either still out or in exactly one return.
+  returned = json.decode<List<ShownReturn>>(reply.json_at("returns"))
+  expect (out + returned.flat_map(made => copy made.parts)).sorted() == loan.took.values().sorted()
+}
+
+// If `reply` shows a loan, this checks what's out and what's back. If it shows a disposal, this
+// checks what it has to confirm and what it has confirmed.
 fn Model.expect_same_lists(self, reply: Reply, hold_id: Int) {
+  if @holds.first_where(hold => hold.path == "/loans/{hold_id}") is some(loan) {
+    return @expect_same_loan(reply, loan)
+  }
+
   hold = @holds.first_where(hold => hold.path == "/disposals/{hold_id}") else return
   to_confirm = @to_confirm(hold_id).map(id => ShownWording { id, wording: "As the deed says" })
   expect reply.json_at("to_confirm") == json.encode(to_confirm)
@@ -347,7 +386,59 @@ fn Model.end_hold(edit self, pick: Pick, confirms: Confirms?) {
     if not completes { @things[index].hold = none }
   }
 
+  if hold.release_by == "return" { @note_return(hold.id, held) }
   @expect_same_lists(reply, hold.id)
+}
+
+fn Model.note_return(edit self, loan_id: Int, back: [Int]) {
+  on = date_of(@today)
+  edit loan = @holds.first_where(hold => hold.id == loan_id) else panic("it was lent")
+  parts = loan.took.filter((index, _) => back.has(index)).values()
+  loan.returns.push(ShownReturn { on, parts })
+}
+
+fn Model.take_back(edit self, pick: Pick, picks: Picks, among: Among) {
+  loans = @holds.filter(hold => hold.release_by == "return")
+  if loans.is_empty() { return }
+  loan = loans[pick % loans.size]
+  choices = if among is :its_parts { loan.took.values() } else { copy @issued }
+  numbers = [picks.first, picks.second else picks.first].map(at => copy choices[at % choices.size])
+  reply = scene.post_return(loan.id, numbers)
+  out = @still_out(loan)
+  if out.is_empty() { return expect_conflict(reply, "closed") }
+  named = @named(reply, numbers) else return
+  strays = Set.of(numbers.filter(number => not @under(number).any(index => out.has(index)))).keys()
+  if not strays.is_empty() {
+    expect_conflict(reply, "not_on_loan")
+    expect reply.json_at("details") == json.encode(strays)
+    return
+  }
+
+  back = out.filter(index => named.has(index))
+  reasons = @promises.filter_map(promise => {
+    if promise.wish is not :keep_together or (promise.last_day else @today) < @today { return none }
+    if not back.any(index => @things[index].is_bound_by(promise.id)) { return none }
+    left = out.filter(index => not back.has(index) and @things[index].is_bound_by(promise.id))
+    if left.is_empty() { return none }
+    some(Reason {
+      reason: "keep_together",
+      condition_id: promise.id,
+      parts: @numbers_of(left.sorted()),
+    })
+  })
+
+  if not reasons.is_empty() {
+    expect_conflict(reply, "blocked")
+    expect reply.json_at("details") == json.encode(reasons)
+    return
+  }
+
+  for index in back {
+    @things[index] = Thing { ..@things[index], status: "in_store", hold: none }
+  }
+
+  @note_return(loan.id, back)
+  @expect_same_lists(reply, loan.id)
 }
 
 // Returns whether `given` has all that a disposal needs. If not, it expects `reply` to say so.
@@ -458,6 +549,7 @@ fn Model.apply(edit self, step: Step) {
     :exhibit(picks) => @hold(scene.exhibit(@picked(picks)), @picked(picks), :no_exhibit)
     :propose(picks) => @hold(scene.propose(@picked(picks)), @picked(picks), :no_disposal)
     :release(pick) => @end_hold(pick, confirms: none)
+    :take_back(pick, picks, among) => @take_back(pick, picks, among)
     :complete(pick, confirms) => @end_hold(pick, confirms)
     :split(picks) => @regroup(@picked(picks), is_split: true)
     :form_set(picks) => @regroup(@picked(picks), is_split: false)
@@ -631,4 +723,23 @@ test "they agree on each action under each condition, as a pair is freed of it b
   ])
   steps.extend([:record_part(1, :picked_thing), action, :lift(0, each(none, some(left))), action])
   run_history(steps)
+}
+
+// Nor does it often take back part of a loan while a condition is on it.
+test "they agree on a return under each condition, and on what's then done with what came back" {
+  set_time_limit(5m)
+  (pair, left) = (Picks { first: 2, second: none }, Picks { first: 3, second: none })
+  take_left = Step.take_back(0, left, :all_numbers)
+  run_history([
+    :lend(Picks { first: 5, second: 0 }),
+    :condition(each(Wish.all), pair, :today),
+    :wait_until(:tonight),
+    take_left,
+    each(Step.wait_until(:early_tomorrow), :lift(0, none), :lift(0, left)),
+    take_left,
+    :split(left),
+    each(Step.lend(left), :exhibit(left), :propose(left)),
+    :take_back(0, Picks { first: 0, second: none }, :all_numbers),
+    :release(0),
+  ])
 }
