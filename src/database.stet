@@ -568,14 +568,20 @@ pub Migrations is db.Schema {
       """
         alter table held_part add column return_id bigint,
           add constraint return_is_of_its_own_loan
-            foreign key (hold_id, return_id) references early_return (loan_id, id)
+            foreign key (hold_id, return_id) references early_return (loan_id, id),
+          add constraint returned_part_is_not_out check (return_id is null or not is_active)
         """,
     ),
     db_rules.on_update("early_return_never_changes", "early_return", "false"),
+    // On an open loan, what has no `return_id` is still out. A subquery that read `is_active` would
+    // slow the closing of every hold.
     db_rules.on_insert(
       "early_return_leaves_something_out",
       "early_return",
-      "exists (select 1 from held_part where hold_id = new.loan_id and is_active)",
+      """
+        exists (select 1 from hold where id = new.loan_id and state = 'on_loan')
+          and exists (select 1 from held_part where hold_id = new.loan_id and return_id is null)
+        """,
     ),
     // An older build ends a loan by updating all of its parts, so one that's back may be left as
     // is.
@@ -601,18 +607,18 @@ pub Migrations is db.Schema {
           select 1 from condition
           where condition.id in (
               select bound.condition_id from (
-                select coverage.condition_id, held_part.is_active
+                select coverage.condition_id, held_part.return_id is null as is_out
                 from held_part join coverage on coverage.part_id = held_part.part_id
                 where held_part.hold_id = new.loan_id
-                  and (held_part.is_active or held_part.return_id = new.id)
+                  and (held_part.return_id is null or held_part.return_id = new.id)
                 except all
-                select freed.condition_id, held_part.is_active
+                select freed.condition_id, held_part.return_id is null
                 from held_part join released_part freed on freed.part_id = held_part.part_id
                 where held_part.hold_id = new.loan_id
-                  and (held_part.is_active or held_part.return_id = new.id)
+                  and (held_part.return_id is null or held_part.return_id = new.id)
               ) bound
               group by bound.condition_id
-              having bool_or(bound.is_active) and not bool_and(bound.is_active))
+              having bool_or(bound.is_out) and not bool_and(bound.is_out))
             and not exists (
               select 1 from entry where entry.condition_id = condition.id and entry.is_whole)
             and (condition.until is null or condition.until >= new.made_on)

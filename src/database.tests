@@ -333,7 +333,10 @@ test "a return can't be changed or undone, and a part is only in one" {
     expect_refusal("early_return_never_changes", ["update early_return set made_on = '2027-01-01'"])
     expect_refusal("return_is_of_its_own_loan", ["delete from early_return"])
     expect_refusal(rule, return_early(1, [1]))
-    expect_refusal(rule, ["update held_part set is_active = true where part_id = 1"])
+    expect_refusal("returned_part_is_not_out", ["update held_part set is_active = true"])
+    expect_refusal(rule, [
+      "update held_part set is_active = true, return_id = null where part_id = 1",
+    ])
     expect_refusal(rule, ["update held_part set number = '2027.1.1.2' where part_id = 1"])
 
     // This is how an older build, which may still be serving, ends the loan.
@@ -346,6 +349,7 @@ test "a return can't be changed or undone, and a part is only in one" {
       == ["2027-03-01 {box}.1", "2027-03-02 {box}.2 {box}.3"]
     expect_refusal(rule, ["update held_part set return_id = 1"])
     expect_refusal(rule, ["update held_part set return_id = null"])
+    expect_refusal("early_return_leaves_something_out", return_early(1, []))
   })
 }
 
