@@ -215,3 +215,58 @@ test "a later condition only ties together what's still out on the same loan" {
     expect post_return(2, each(none, some([box]))).text_at("state") == "returned"
   })
 }
+
+test "of two returns at once, the second takes back what the first left, and ends the loan" {
+  set_time_limit(120s)
+  with_server(() => {
+    pair = add_object(add_gift("Ada"), "Pair", ["cup", "saucer"])
+    _ = lend([pair])
+    others: List<Text>? = each(some(["{pair}.2"]), none)
+    (cup, other) = simulate(
+      only: [],
+      () => tasks.all(() => post_return(1, ["{pair}.1"]), () => post_return(1, others)),
+    )
+
+    loan = curator().get("/loans/1")
+    expect other.status() == 200 and loan.text_at("state") == "returned"
+    if cup.status() == 200 {
+      expect returns(loan).sorted() == ["2027-03-01 {pair}.1", "2027-03-01 {pair}.2"]
+    } else {
+      expect others is none and cup.text_at("code") == "closed"
+      expect returns(loan) == ["2027-03-01 {pair}.1 {pair}.2"]
+    }
+  })
+}
+
+test "a part that's returned twice and lent again, all at once, never leaves its new loan" {
+  set_time_limit(120s)
+  with_server(() => {
+    pair = add_object(add_gift("Ada"), "Pair", ["cup", "saucer"])
+    _ = lend([pair])
+    replies = simulate(only: [], () => tasks.map_index(3, index => {
+      if index < 2 { post_return(1, ["{pair}.1"]) } else { lend(["{pair}.1"]) }
+    }))
+
+    expect replies[..2].map(reply => reply.status()).sorted() == [200, 409]
+    expect returns(curator().get("/loans/1")) == ["2027-03-01 {pair}.1"]
+    if replies[2].status() == 201 {
+      expect whereabouts("{pair}.1") == ("on_loan", some(replies[2].int_at("id")))
+    } else {
+      expect obstacles(replies[2]) == ["on_loan {pair}.1"]
+      expect whereabouts("{pair}.1") == ("in_store", none)
+    }
+  })
+}
+
+test "whatever fails during a return, it's recorded once" {
+  set_time_limit(120s)
+  with_server(() => {
+    pair = add_object(add_gift("Ada"), "Pair", ["cup", "saucer"])
+    _ = lend([pair])
+    client = curator().with_header("idempotency-key", "k")
+    _ = simulate(() => post_return(1, ["{pair}.1"], by: client))
+    is_recorded = not returns(curator().get("/loans/1")).is_empty()
+    expect (part_at("{pair}.1").status == "in_store") == is_recorded
+    expect returns(post_return(1, ["{pair}.1"], by: client)) == ["2027-03-01 {pair}.1"]
+  })
+}

@@ -177,7 +177,8 @@ fn set_up_curator(name: Str) -> Customer {
   _ = curator().post("/objects/{box}/parts", `{"name":"e"}`)
   _ = scene.add_condition(gift, "keep_together", ["{box}.1", "{box}.2"], until: "2027-03-05")
   _ = (scene.split_off(box, ["{box}.1"]), scene.make_set(["{box}.3", doll]))
-  _ = curator().post("/loans/{scene.lend([gift]).int_at("id")}/return", "")
+  loan_id = scene.lend([gift]).int_at("id")
+  _ = (scene.post_return(loan_id, ["{box}.4"]), scene.post_return(loan_id))
   _ = curator().post("/exhibits/{scene.exhibit([box]).int_at("id")}/close", "")
   _ = curator().post("/disposals/{scene.propose([box, gift]).int_at("id")}/withdraw", "")
   scene.dispose_of(["{box}.4"])
@@ -199,6 +200,7 @@ fn set_up_roles(name: Str) -> Customer {
       ([val], "select * from hold"),
       ([val], "select * from held_part"),
       ([val], "select * from loan"),
+      ([val], "select * from early_return"),
       ([val], "select * from exhibit"),
       ([val], "select * from disposal"),
       ([val], "select * from label where not is_current"),
@@ -228,6 +230,17 @@ test "a volunteer's split, completion or withdrawal changes nothing" {
     status = add_account("cy", "curator").post(path, body).status()
     expect status == if path.ends_with("split") { 201 } else { 200 }
     expect scene.look_up(box).body != before
+  })
+}
+
+test "a volunteer's return changes nothing" {
+  with_server(() => {
+    box = add_object(add_gift("Ada"), "Box", ["a", "b"])
+    lent = scene.lend([box])
+    numbers: List<Text>? = each(none, some(["{box}.1"]))
+    expect scene.post_return(1, numbers, by: add_account("val", "volunteer")).status() == 403
+    expect curator().get("/loans/1").body == lent.body
+    expect scene.post_return(1, numbers, by: add_account("cy", "curator")).status() == 200
   })
 }
 

@@ -76,6 +76,15 @@ def race():
             statuses = pool.map(lambda i: call(*rivals[i // 2], copy=i)[0], range(8))
             assert sorted(statuses) == [201] + [409] * 7
 
+        # Each part comes back once, though both copies are told of it, and the last ends the loan.
+        lent = expect(201, "/loans", loan(objects[20:40]))
+        path = f"/loans/{lent['id']}"
+        replies = pool.map(lambda i: call(f"{path}/return", {"numbers": [objects[20 + i // 2]]}, i), range(40))
+        assert sorted(status for status, _ in replies) == [200] * 20 + [409] * 20
+        ended = expect(200, path)
+        assert ended["state"] == "returned" and ended["still_out"] == []
+        assert sorted(made["parts"] for made in ended["returns"]) == sorted([part] for part in lent["parts"])
+
         # Every correction gets in, and each starts from what the one before it left.
         def rename(i):
             return expect(201, f"/numbers/{number}/corrections", correction(donor=f"Ada {i}"), i)
@@ -100,8 +109,12 @@ def largest_fields():
     parts = expect(201, f"/gifts/{number}/objects", body)["leads_to"]
     expect(201, f"/gifts/{number}/conditions", {**terms[0], "covers": parts})
     assert len(expect(409, "/loans", loan(parts[:1]))["details"]) == 51
-    assert expect(201, "/loans", loan(parts))["parts"] == parts
+    lent = expect(201, "/loans", loan(parts))
+    assert lent["parts"] == parts
     expect(400, "/loans", loan(parts + parts[:1]))
+    back = f"/loans/{lent['id']}/return"
+    assert len(expect(409, back, {"numbers": parts[1:]})["details"]) == 51
+    expect(400, back, {"numbers": parts + parts[:1]})
 
     name, wording, description = "🫖" * 200, "🫖" * 1000, "🫖" * 4000
     body = correction(donor=name, credit_line=wording, description=description)
@@ -113,6 +126,7 @@ def largest_fields():
         assert expect(201, path, correction(numbers=parts))["parts"] == parts
     expect(400, path, correction(numbers=parts + parts[:1]))
     assert len(expect(200, f"/changes?number={number}")["items"]) == 12
+    assert [made["parts"] for made in expect(200, back, {"numbers": parts[::-1]})["returns"]] == [parts]
 
 
 def large_gift():
@@ -140,6 +154,16 @@ def large_gift():
     expect(201, path, correction())
     assert len(expect(200, f"/changes?number={whole}")["items"]) == 4
     expect(200, f"/loans/{expect(201, '/loans', loan([number]))['id']}/return", {})
+
+    # It comes back in three returns, once the gift's first condition lets it.
+    back = f"/loans/{expect(201, '/loans', loan([number]))['id']}/return"
+    [obstacle] = expect(409, back, {"numbers": [whole]})["details"]
+    assert len(obstacle["parts"]) == 1000
+    expect(201, f"/conditions/{obstacle['condition_id']}/release", correction(numbers=[whole]))
+    expect(200, back, {"numbers": [f"{whole}.{n}" for n in range(1, 1001)]})
+    assert expect(200, back, {"numbers": [whole]})["still_out"] == obstacle["parts"]
+    assert [len(made["parts"]) for made in expect(200, back, {"numbers": [number]})["returns"]] == [1000, 8001, 1000]
+
     shown = expect(201, "/exhibits", {"title": "Post", "numbers": [number]})
     expect(200, f"/exhibits/{shown['id']}/close", {})
     proposal = {"reason": "Damp", "numbers": [number]}
