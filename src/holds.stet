@@ -62,6 +62,19 @@ pub fn release(curator: Curator, edit tx: Tx, id: Int, from: State, to: State) {
 
 // Frees those of a loan's parts that `wanted` names. That ends the loan if it leaves none out.
 pub fn take_back(curator: Curator, edit tx: Tx, id: Int, wanted: [Number]) {
+  // The database can't know what the curator asked for, so these say that no more comes back.
+  claim before release(_, _, hold_id, _, _) {
+    hold_id == id and any clearance.select_lent(_, asked, lent) returned found {
+      asked == wanted and found.has_all(lent)
+    }
+  }
+
+  claim before release_early(_, _, hold_id, cleared) {
+    hold_id == id and any clearance.select_lent(_, asked, _) returned found {
+      asked == wanted and cleared.part_ids == found
+    }
+  }
+
   must_be(edit tx, id, :on_loan)
   out = Set.of(
     tx.all<Int>("select part_id from {access.held_parts()} where hold_id = {id} and is_active")

@@ -18,7 +18,12 @@
 //   does the database.
 // - A condition is broken, or things that stay together are parted. rules.stet is proved to refuse
 //   that, the claims below say that it's asked first, and the database checks each loan, exhibit,
-//   regrouping and disposal again.
+//   regrouping, disposal and early return again.
+// - A lent part is in store before its return is recorded. The database only frees a part by a
+//   return, or by closing its hold. holds.stet is proved to take back no more than was named.
+// - A return touches another hold. A foreign key ties it to the parts of its own loan.
+// - A loan loses a part, or shows it in two returns. Each has one row, which the database keeps,
+//   and which never changes once it's back.
 // - Something is disposed of before a curator has confirmed its `other` conditions. clearance.stet
 //   is proved to refuse that, and the database checks what was confirmed against the conditions.
 // - A part is promised twice. rules.stet refuses that, and so does a unique index.
@@ -60,6 +65,11 @@ claim before holds.place(_, _, cleared) inside db.change {
 
 claim before labels.move(_, _, cleared, _) inside db.change {
   any clearance.check_action(_, _, _) returned found { identical(found, cleared) }
+}
+
+// Part of a loan only comes back as the rules allowed during the same transaction.
+claim before holds.release_early(_, _, _, cleared) inside db.change {
+  any clearance.check_return(_, _, _) returned found { identical(found, cleared) }
 }
 
 // A disposal is only completed once the rules have been asked again.

@@ -128,6 +128,12 @@ pub fn clear_return(
   restrictions: [Restriction],
   today: Date,
 ) -> ClearedReturn {
+  claim succeeds == every rule in restrictions { not is_parted_by_return(rule, back, out, today) }
+  claim if succeeds { result.part_ids == back and result.day == today }
+
+  // No condition keeps anything at a borrower's. All that's out can always come back.
+  claim if back.has_all(out) { succeeds }
+
   breaches = restrictions.filter_map(rule => rule.breach_by_return(back, out, today))
   if not breaches.is_empty() { fail Refusal { unavailable: [], breaches } }
   ClearedReturn { part_ids: copy back, day: today }
@@ -198,6 +204,14 @@ spec fn reports(breach: Breach, rule: Restriction, parts: [Part]) -> Bool {
   breach.condition_id == rule.id and breach.kind == rule.kind and every id: Int {
     breach.part_ids.has(id) == (rule.part_ids.has(id) and is_among(id, parts) == names_taken)
   }
+}
+
+// Two things that have to stay together are both out, and just one of them would come back.
+spec fn is_parted_by_return(rule: Restriction, back: Set<Int>, out: Set<Int>, today: Date) -> Bool {
+  has_ended = rule.until is some(last_day) and today > last_day
+  one_returns = any id in rule.part_ids { out.has(id) and back.has(id) }
+  one_stays = any id in rule.part_ids { out.has(id) and not back.has(id) }
+  rule.kind is :keep_together and not has_ended and one_returns and one_stays
 }
 
 spec fn is_among(id: Int, parts: [Part]) -> Bool {
