@@ -49,3 +49,50 @@ I saw each of these. README.md or NOTES.md allows the first seven, but they coul
    and changed nothing. It got through at one every 3 s, and so did a set of 2,000 at one a second.
 10. **A lookup can get 507 sooner than README.md suggests.** With a credit line of 1,000 Japanese
     characters, a gift of 40,000 parts got it, and one of 30,000 didn't.
+
+## 2027-01-07, of 9cfa3c1 (a second look at the same code)
+
+**No bug found.**
+
+### What I tried
+I read the spec, the last three tickets and the source, and looked where the review above didn't.
+All but the first of these used the built server on Postgres 15.
+- **A day passing,** in a test with a simulated clock. Conditions of every kind ended after their
+  last day, even during a loan or a proposal, and later returns had the right day.
+- **Lost database connections:** 929 were cut at random, some at the commit, while four callers
+  retried 2,100 writes by `Idempotency-Key`. Each was saved once, with no gap in gifts or entries.
+- **Requests that arrive badly:** a return whose body was late, chunked or cut short never ended
+  the whole loan. One key that three accounts used didn't mix up their replies.
+- **A large register,** of 6,500 gifts, 180,000 parts and 3,900 loans and disposals. Each search and
+  page took under half a second. I also tried a large gift after Postgres had planned for small
+  ones, and 11,000 parts under 50 conditions. The slowest request there took under 7 s.
+- **A backup and restore** of that register by `pg_dump`. Its lists and a sample of lookups were the
+  same, numbering carried on, and the database still refused to take a condition off a part.
+- **Upgrades** from three earlier builds, including the first, with open loans and proposals.
+- **Lists** that were paged while eight callers wrote, and a database with another time zone and
+  style of dates.
+
+### For the owner to decide
+I saw each of these. None breaks a stated rule, but each could hurt a user.
+
+1. **A curator can act under another's name, and stay in after being shut out.** Curator Cy calls
+   `POST /accounts/1/token`, and releases a `no_disposal` with that token. The record says for good
+   that admin did it. ADMIN_TOKEN still works, so admin notices nothing. Shutting Cy out as
+   README.md says leaves that token working, and Cy used it to get a new one for his own account.
+   The register doesn't show who issued a token. Should a curator be able to issue another
+   curator's? Until that's settled, replace every account's token when a curator is shut out.
+2. **A lid that an older build added can still be disposed of.** On 6cb49ea, add a lid to a set
+   whose teapot has `no_disposal`, and upgrade. The lid's disposal is completed with no warning.
+   NOTES.md allows that, but nothing lists such parts for a volunteer to check.
+3. **Closing an exhibit ignores `numbers`, and closes all of it.** `POST /exhibits/:id/close` with
+   one of two parts in its body gets 200, and both are then `in_store`, though one is still on show.
+   Withdrawing a proposal does the same. A loan's return takes that very body, so it's a likely
+   slip. Completing a disposal refuses it with 400.
+4. **A retry is only safe for a day.** The same gift under the same `Idempotency-Key`, 25 hours
+   later, is recorded again under a new number, and no gift can be removed. That's the server
+   library's limit, but README.md gives none.
+5. **A search can miss a name that looks the same.** `O'Brien` doesn't find `O’Brien`, `Emile`
+   doesn't find `Émile`, and `Renée` doesn't find a `Renée` whose accent was a separate character.
+6. **A huge set can be saved though it gets 500.** With the 40,000 parts and the credit line of
+   case 10 above, the set was formed, and the reply said that it may have been. A lookup of just
+   one of its parts then got 507, since that shows the whole object. Splitting it off still worked.
