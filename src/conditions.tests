@@ -153,14 +153,33 @@ test "a lid that's recorded while its teapot is split off has the teapot's condi
   })
 }
 
-test "a later condition on a teapot's old object misses a lid that was never in it" {
+test "a later condition passes from a teapot to its lid and the lid's knob, and never back" {
   with_server(() => {
-    gift = add_gift("Ada")
-    teapot = add_object(gift, "Teapot")
-    set = issued(scene.make_set([teapot, add_object(gift, "Tray")]))
-    lid = issued(post_part(set, "lid", "{teapot}.1"))
-    id = add_condition(gift, "no_disposal", [teapot])
-    expect condition_ids("{teapot}.1") == [id] and condition_ids(lid) == []
+    (ada, ben) = (add_gift("Ada", "2026-05-01"), add_gift("Ben", "2026-05-01"))
+    _ = (add_object(ada, "Teapot"), add_object(ada, "Jug"), add_object(ben, "Tray"))
+    expect issued(scene.make_set(["2026.1.1", "2026.2.1"])) == "SET.1"
+    (teapot, tray, jug) = ("SET.1.1", "SET.1.2", "2026.1.2.1")
+    lid = issued(post_part("SET.1", "lid", teapot))
+    knob = issued(post_part("SET.1", "knob", lid))
+    expect lid == "SET.1.3" and knob == "SET.1.4"
+    expect scene.split_off("SET.1", [knob]).json_at("leads_to") == `["2026.1.3.1"]`
+
+    expect add_condition(ada, "no_disposal", ["2026.1.1"]) == 1
+    expect scene.obstacles(scene.propose([lid])) == ["no_disposal SET.1.3"]
+    expect scene.obstacles(scene.propose([knob])) == ["no_disposal 2026.1.3.1"]
+    expect condition_ids(teapot) == [1] and condition_ids(lid) == [1] and condition_ids(knob) == [1]
+    expect condition_ids(tray) == [] and condition_ids(jug) == []
+
+    expect add_condition(ada, "no_loan", [lid]) == 2
+    expect condition_ids(lid) == [1, 2] and condition_ids(knob) == [1, 2]
+    expect condition_ids(teapot) == [1]
+    expect scene.release(1, [teapot]).json_at("parts") == `["SET.1.1"]`
+    expect scene.obstacles(scene.propose([lid])) == ["no_disposal SET.1.3"]
+
+    // A part that was added without belongs_with follows nothing.
+    expect issued(post_part("2026.1.2", "stopper")) == "2026.1.2.2"
+    expect add_condition(ada, "no_exhibit", [jug]) == 3
+    expect condition_ids(jug) == [3] and condition_ids("2026.1.2.2") == []
   })
 }
 
