@@ -625,5 +625,28 @@ pub Migrations is db.Schema {
             and condition.kind = 'keep_together')
         """,
     ),
+    // A part follows its companion if `belongs_with` named that. An older build didn't record
+    // whether it had, so its parts follow nothing.
+    db.step(
+      "add_part_follows_companion",
+      """
+        alter table part add column follows_companion boolean not null default false,
+          add constraint part_follows_an_earlier_one
+            check (not follows_companion or (companion_id < id) is true);
+        create index follower_by_gift on part (gift, id) where follows_companion
+        """,
+    ),
+    // Of a part and the one that it follows, a condition is never on the latter alone.
+    db_rules.on_insert(
+      "condition_covers_what_follows",
+      "condition",
+      """
+        not exists (
+          select 1 from part
+          where part.gift = new.gift and part.follows_companion and array[part.companion_id] = array(
+            select coverage.part_id from coverage
+            where coverage.condition_id = new.id and coverage.part_id in (part.companion_id, part.id)))
+        """,
+    ),
   ]
 }

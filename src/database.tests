@@ -167,6 +167,23 @@ test "a found part can't have another donor or other conditions than its compani
   })
 }
 
+test "a new condition can't miss a part that follows one that it covers, however far down" {
+  with_server(() => {
+    teapot = add_object(add_gift("Ada"), "Teapot")
+    lid = scene.issued(scene.post_part(teapot, "lid", "{teapot}.1"))
+    _ = (scene.post_part(teapot, "knob", lid), scene.post_part(teapot, "stand"))
+    for part_ids in [[1, 2], [1, 3]] {
+      writes = insert_condition("{teapot}.1", false, copy part_ids)
+      expect_refusal("condition_covers_what_follows", writes)
+    }
+
+    expect_refusal("part_follows_an_earlier_one", ["update part set follows_companion = true"])
+    commit(
+      each(insert_condition("{teapot}.1", false, [1, 2, 3]), insert_condition(lid, false, [2, 3]))
+    )
+  })
+}
+
 fn condition_until(day: Str) -> List<Statement> {
   [
     """

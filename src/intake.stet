@@ -64,13 +64,14 @@ fn record_object(volunteer: Volunteer, edit tx: Tx, gift: Number, new: NewObject
 
   // An object that's all of a piece is its own one part, so that it can join a set as any part can.
   names: List<Name> = if new.parts.is_empty() { [new.title] } else { new.parts }
-  _ = add_parts(volunteer, edit tx, gift, object, names, companion_id: none)
+  _ = add_parts(volunteer, edit tx, gift, object, names)
   saved(object)
 }
 
 data NewPart is Json { name: Name, belongs_with: Number? = none }
 
-// A found part takes the gift and the conditions of a companion, which is in the same object.
+// A found part takes the gift and the conditions of a companion, which is in the same object. If
+// `belongs_with` named that, the part also follows it, and takes each condition that it gets later.
 fn record_part(volunteer: Volunteer, edit tx: Tx, object: Number, new: NewPart) -> Saved<Number> {
   numbers.must_exist(edit tx, object, :object)
   companion_id = if new.belongs_with is some(number) {
@@ -80,7 +81,8 @@ fn record_part(volunteer: Volunteer, edit tx: Tx, object: Number, new: NewPart) 
   }
 
   gift = row.required(tx.one<Number>("select gift from {access.parts()} where id = {companion_id}"))
-  saved(add_parts(volunteer, edit tx, gift, object, [new.name], companion_id)[0])
+  follows_companion = new.belongs_with is not none
+  saved(add_parts(volunteer, edit tx, gift, object, [new.name], companion_id, follows_companion)[0])
 }
 
 fn named_companion(edit tx: Tx, object: Number, number: Number) -> Int {
@@ -119,12 +121,13 @@ fn add_parts(
   gift: Number,
   object: Number,
   names: [Name],
-  companion_id: Int?,
+  companion_id: Int? = none,
+  follows_companion: Bool = false,
 ) -> List<Number> {
   inherited = conditions.inherited(edit tx, gift, companion_id)
   ids = tx.execute_all<Int>("""
-    insert into {access.parts_to_record(volunteer)} (gift, name, companion_id)
-    select {gift}, name, {companion_id}::bigint
+    insert into {access.parts_to_record(volunteer)} (gift, name, companion_id, follows_companion)
+    select {gift}, name, {companion_id}::bigint, {follows_companion}
     from unnest({names}::text[]) with ordinality as given (name, position)
     order by position returning id
     """)

@@ -63,6 +63,7 @@ data Thing {
   conditions: List<Int>,
   status: Text,
   hold: Int? = none,
+  belongs_with: Text? = none,
   freed_by: Map<Int, Int> = Map(),  // The entry that freed it of a condition, by that one's id.
 }
 
@@ -256,7 +257,15 @@ fn Model.record_part(edit self, pick: Pick, hint: Hint) {
   }
 
   number = @add_thing(object, "lid", siblings)
+  @things[@things.size - 1].belongs_with = belongs_with
   expect issued(reply) == number
+}
+
+// Whether a new condition on `numbers` covers a thing, by name or through what it belongs with.
+fn Model.is_covered(self, thing: Thing, numbers: [Text]) -> Bool {
+  if numbers.any(number => thing.answers_to(number)) { return true }
+  said = thing.belongs_with else return false
+  @things.any(other => other.numbers.has(said) and @is_covered(other, numbers))
 }
 
 fn Model.promise(edit self, wish: Wish, numbers: List<Text>, term: Term) {
@@ -268,7 +277,7 @@ fn Model.promise(edit self, wish: Wish, numbers: List<Text>, term: Term) {
   }
 
   until = last_day.map(day => date_of(day))
-  covered = @matching(thing => numbers.any(number => thing.answers_to(number)))
+  covered = @matching(thing => @is_covered(thing, numbers))
   gift = copy @things[covered[0]].gift
   reply = scene.post_condition(gift, wish.name, numbers, until)
   if covered.any(index => @things[index].gift != gift) {
@@ -633,6 +642,9 @@ fn Model.expect_same_register(self) {
     expect shown.condition_ids == thing.conditions and shown.status == thing.status
     expect shown.credit_line == "Gift of {shown.donor}" and shown.hold_id == thing.hold
     expect shown.name == thing.name and shown.released_ids == thing.freed_by.keys().sorted()
+    if thing.belongs_with is some(said) {
+      expect scene.condition_ids(said).all(id => shown.condition_ids.has(id))
+    }
   }
 }
 
@@ -685,6 +697,26 @@ test "they agree on a part that's found beside one with a condition, however the
   // The first pair's left half may join a half of Ada's other pair.
   if each(false, true) { steps.push(:form_set(Picks { first: 3, second: 9 })) }
   steps.extend([:record_part(0, :unsaid), :record_part(0, :picked_thing)])
+  run_history(steps)
+}
+
+test "they agree on a later condition for a chain of found parts, whatever has become of its middle" {
+  set_time_limit(5m)
+
+  // Number 11 belongs with the first pair's left half, which is 3, and 12 belongs with 11.
+  middle = Picks { first: 11, second: none }
+  fates: List<List<Step>> = [
+    [:lend(middle)],
+    [:exhibit(middle)],
+    [:propose(middle)],
+    [:propose(middle), :complete(0, :nothing)],
+    [:form_set(Picks { first: 11, second: 6 })],
+  ]
+
+  var steps: List<Step> = [:record_part(0, :picked_thing), :record_part(6, :picked_thing)]
+  steps.extend(fates[each(0..fates.size)])
+  steps.push(:condition(:no_disposal, Picks { first: each(3, 11, 12), second: none }, :for_good))
+  steps.extend([:complete(0, :nothing), :propose(Picks { first: 12, second: none })])
   run_history(steps)
 }
 
