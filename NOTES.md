@@ -1,17 +1,14 @@
 # Notes
 
 ## Open questions
-- **May things that have to stay together come back from a loan separately?** For now they may not,
-  since the rest would be on loan without them, against rule 4. Such a return gets 409 `blocked`.
-  If a borrower has already sent one back, it shows as away until the others follow, or until a
-  curator frees it of the condition.
+None.
 
 ## What must always hold
 1. A catalog number is never given out twice, even after a disposal.
 2. Any number, current or former, leads to the object, its donor and its credit line.
 3. Every part keeps its original gift, and so its donor, and its conditions through any regrouping.
-4. Things given on the condition that they stay together are only lent or disposed of together,
-   apart from any that a curator has freed of it.
+4. Things given on the condition that they stay together are only lent, taken back or disposed of
+   together, apart from any that a curator has freed of it.
 5. Nothing is lent, exhibited, regrouped or disposed of against its donor's conditions. A condition
    in force binds every part that it covers, until a curator releases that part or all of it.
 6. Nothing is promised twice: a part that's on loan, on exhibit, proposed for disposal or disposed
@@ -19,8 +16,9 @@
 7. Only a curator regroups, lends, exhibits, disposes of, corrects or releases anything, or lists
    the accounts.
 8. A token that has been replaced does nothing more, even by a request that was still arriving.
-9. A found part has the donor and every condition of the part that it belongs with, as they are
-   when it's recorded.
+9. A found part has the donor and every condition of the part that it belongs with. If its
+   `belongs_with` named that part, this holds whichever was recorded first, the part or the
+   condition. README.md gives the limit for a part that an older build added.
 10. Nothing is disposed of until a curator has confirmed each `other` condition in force on it,
     unless it has been freed of that condition.
 11. Nothing is corrected or released without an entry that says who, when, why and what it was

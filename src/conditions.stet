@@ -71,8 +71,25 @@ fn record_condition(
 
   terms = Terms { kind: new.kind, wording: new.wording, until: new.until }
   id = insert(volunteer, edit tx, gift, terms, new.covers)
-  cover(volunteer, edit tx, gift, [id], part_ids.keys())
+  cover(volunteer, edit tx, gift, [id], with_followers(edit tx, gift, part_ids).keys())
   saved(id)
+}
+
+data Follower is Row { id: Int, companion_id: Int }
+
+// Adds each part whose `belongs_with` named one of these, and so on down the chain. A part comes
+// after the one that it follows and has the same gift, so one pass over the gift finds them all.
+fn with_followers(edit tx: Tx, gift: Number, take part_ids: Set<Int>) -> Set<Int> {
+  followers = tx.all<Follower>("""
+    select id, companion_id from {access.parts()}
+    where gift = {gift} and follows_companion and companion_id is not null order by id
+    """)
+
+  for follower in followers {
+    if part_ids.has(follower.companion_id) { part_ids.add(follower.id) }
+  }
+
+  part_ids
 }
 
 // A last day that has passed may be from an old deed. One from before the gift came is a slip.

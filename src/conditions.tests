@@ -183,6 +183,22 @@ test "a later condition passes from a teapot to its lid and the lid's knob, and 
   })
 }
 
+test "a lid has its teapot's condition, even if the two are recorded at the same time" {
+  with_server(() => {
+    gift = add_gift("Ada")
+    teapot = add_object(gift, "Teapot")
+    (lid, id) = simulate(
+      only: [],
+      () => tasks.all(
+        () => issued(post_part(teapot, "lid", "{teapot}.1")),
+        () => add_condition(gift, "no_disposal", ["{teapot}.1"]),
+      ),
+    )
+
+    expect condition_ids(lid) == [id]
+  })
+}
+
 test "a condition covers an object and a part that are recorded at the same time" {
   set_time_limit(5m)
   with_server(() => {

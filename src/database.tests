@@ -559,6 +559,30 @@ test "an older build's disposal has confirmed nothing, and its proposal needs co
   })
 }
 
+// A teapot and its found lid, as they were saved before add_part_follows_companion.
+const older_lid: Sql = """
+  insert into catalog_number values
+    ('2027.1', '2027', 1, 'gift'), ('2027.1.1', '2027.1', 1, 'object'),
+    ('2027.1.1.1', '2027.1.1', 1, 'part'), ('2027.1.1.2', '2027.1.1', 2, 'part');
+  insert into gift (number, donor, credit_line, received_on, description)
+    values ('2027.1', 'Ada', 'Gift of Ada', '2027-02-01', '');
+  insert into object (number, title, description) values ('2027.1.1', 'Teapot', '');
+  with parts as (
+    insert into part (gift, name, companion_id) values ('2027.1', 'pot', null), ('2027.1', 'lid', 1))
+  insert into label (number, object, part_id)
+    values ('2027.1.1.1', '2027.1.1', 1), ('2027.1.1.2', '2027.1.1', 2)
+  """
+
+test "a part that an older build added follows nothing, but can be followed" {
+  test_db.run(program.main, Migrations.steps[..74], inserts: [older_lid], () => {
+    knob = scene.issued(scene.post_part("2027.1.1", "knob", "2027.1.1.2"))
+    on_teapot = add_condition("2027.1", "no_disposal", ["2027.1.1.1"])
+    on_lid = add_condition("2027.1", "no_loan", ["2027.1.1.2"])
+    expect scene.condition_ids("2027.1.1.1") == [on_teapot]
+    expect scene.condition_ids("2027.1.1.2") == [on_lid] and scene.condition_ids(knob) == [on_lid]
+  })
+}
+
 const older_slip: Sql = """
   insert into condition (gift, kind, wording, until, is_on_whole_gift)
     values ('2027.1', 'no_loan', 'Not to leave town', '2007-01-01', true);

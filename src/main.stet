@@ -14,6 +14,8 @@
 // - A part misses a condition. The database checks each new part and each new condition for that.
 // - A found part has the wrong donor or conditions. intake.stet copies those of the part that it
 //   belongs with, and never guesses which that is. The database compares the two.
+// - A later condition misses a part whose `belongs_with` named one that it covers. conditions.stet
+//   follows the chain, and the database checks each link of it.
 // - A mistyped year ends a condition before its gift came. conditions.stet refuses that, and so
 //   does the database.
 // - A condition is broken, or things that stay together are parted. rules.stet is proved to refuse

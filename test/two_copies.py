@@ -129,6 +129,17 @@ def largest_fields():
     assert [made["parts"] for made in expect(200, back, {"numbers": parts[::-1]})["returns"]] == [parts]
 
 
+def long_chain():
+    number = expect(201, "/gifts", gift())["number"]
+    necklace = expect(201, f"/gifts/{number}/objects", {"title": "Necklace"})
+    beads = necklace["leads_to"]
+    for _ in range(200):
+        bead = {"name": "bead", "belongs_with": beads[-1]}
+        beads.append(expect(201, f"/objects/{necklace['number']}/parts", bead)["number"])
+    expect(201, f"/gifts/{number}/conditions", {"kind": "no_loan", "wording": "Stays", "covers": beads[1:2]})
+    assert expect(409, "/loans", loan(beads))["details"][0]["parts"] == beads[1:]
+
+
 def large_gift():
     terms = [{"kind": "keep_together", "wording": "As one collection"}]
     number = expect(201, "/gifts", gift(conditions=terms))["number"]
@@ -190,6 +201,7 @@ try:
         wait_until_up(port)
     race()
     largest_fields()
+    long_chain()
     large_gift()
 finally:
     for server in servers:
