@@ -190,12 +190,17 @@ fn set_up_curator(name: Str) -> Customer {
 
 fn set_up_roles(name: Str) -> Customer {
   curators = set_up_curator(name).people
-  val = add_account("val {name}", "volunteer")
+  cy_name = "cy {name}"
+  (cy, val) = (add_account(cy_name, "curator"), add_account("val {name}", "volunteer"))
   intake = "/gifts /gifts/:gift/objects /gifts/:gift/conditions /objects/:object/parts"
   Customer {
-    people: curators + [val],
+    people: curators + [cy, val],
     refused: [(val, "POST PUT PATCH DELETE /* except {intake}"), (val, "GET /accounts")],
     never_changes: [
+      (
+        [cy],
+        "select id, name, role, case when name <> {cy_name} then token_hash::text end from account",
+      ),
       ([val], "select id, name, role, token_hash::text from account"),
       ([val], "select * from hold"),
       ([val], "select * from held_part"),
@@ -210,7 +215,7 @@ fn set_up_roles(name: Str) -> Customer {
 }
 
 // This finds the routes itself, so it covers those that are added later.
-test "by no route does a volunteer do a curator's job, or a forged token sign in" {
+test "by no route does a volunteer do a curator's job, a curator admin's, or a forged token sign in" {
   set_time_limit(5m)
   access_test.run(with_server, set_up_roles, [:shared("/*")], read_rows: test_db.rows)
 }
