@@ -28,6 +28,7 @@ None.
 14. A return never affects another loan, an exhibit or a disposal.
 15. A loan always shows all that it took, and each of those is either still out or in exactly one
     return.
+16. Nobody but admin, which is account 1, can add an account or get a token for someone else's.
 
 ## Other rules
 - Nobody sees anything without an account, since a donor may be anonymous in the credit line.

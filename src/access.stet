@@ -17,12 +17,16 @@ import server/verbs
 // What a caller signed in with. The admin's token is a setting. Every other is stored, as its hash.
 pub type Token = admin | issued(account_id: Int, hash: [u8; 32])
 
-fn Token.account(self) -> Text {
+const admin_id = 1  // The first migration adds this account, which is a curator.
+
+fn Token.account_id(self) -> Int {
   match self {
-    :admin => "1"  // The first migration adds this account, which is a curator.
-    :issued(account_id, _) => "{account_id}"
+    :admin => admin_id
+    :issued(account_id, _) => account_id
   }
 }
+
+fn Token.account(self) -> Text { "{@account_id()}" }
 
 // Anyone who has an account, including a curator.
 pub check Volunteer {}
@@ -43,6 +47,23 @@ pub Curator is verbs.Caller<Token> {
     must_have_current_token(edit tx, http.caller_of_staff(by))
     Curator { staff: by }
   }
+}
+
+// The curator whose account is number 1, by ADMIN_TOKEN or by a token that was issued for it.
+pub check Admin { curator: Curator }
+
+pub Admin is verbs.Caller<Token> {
+  checks = ["current token", "account 1"]
+  fn admit(take by: Staff<Token>, _: (), edit tx: Tx) -> Admin {
+    Curator.admit(by, (), edit tx).as_admin()
+  }
+}
+
+fn Curator.account_id(self) -> Int { @staff.id.account_id() }
+
+fn Curator.as_admin(self) -> Admin {
+  if @account_id() != admin_id { fail error.forbidden("only admin may do this") }
+  Admin { curator: self }
 }
 
 // `sign_in` runs when a request's headers arrive, and the token may be replaced before its body
@@ -96,8 +117,18 @@ Accounts is tables.OfMember {
   member_column = "id"
 }
 
-pub fn accounts_to_manage(curator: Curator) -> sql.Writable<Accounts, sql.Everyone> {
-  Accounts.whole().for_staff(curator.staff)
+pub fn accounts(curator: Curator) -> sql.Rows<Accounts> {
+  Accounts.whole().for_staff(curator.staff).read_only()
+}
+
+pub fn accounts_to_manage(admin: Admin) -> sql.Writable<Accounts, sql.Everyone> {
+  Accounts.whole().for_staff(admin.curator.staff)
+}
+
+// Just the account with this id. Fails with 403 unless it's the curator's own, or they're admin.
+pub fn account_to_reissue(curator: Curator, id: Int) -> sql.Writable<Accounts, sql.Everyone> {
+  if id != curator.account_id() { _ = curator.as_admin() }
+  Accounts.whole().for_staff(curator.staff).restrict_to("id = {id}")
 }
 
 pub fn own_account(curator: Curator) -> sql.Rows<Accounts> {

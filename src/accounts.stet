@@ -1,4 +1,4 @@
-// Curators list and add accounts, and hand out their tokens.
+// Admin adds accounts and hands out their tokens. Any curator lists them, and replaces their own.
 import json { Json }
 import sql { Row }
 import server/auth
@@ -6,7 +6,7 @@ import server/db { Page, Tx }
 import server/http { Created }
 import server/row
 import server/verbs { Verbs }
-import ./access { Curator, Role }
+import ./access { Admin, Curator, Role }
 import ./fields { Name, Paging }
 
 pub fn add_routes(edit router: http.Router<access.Token>) {
@@ -20,15 +20,15 @@ pub fn add_routes(edit router: http.Router<access.Token>) {
 data Account is Json, Row { id: Int, name: Text, role: Role }
 
 fn list(curator: Curator, edit tx: Tx, paging: Paging) -> Page<Account> {
-  tx.page<Account>(access.accounts_to_manage(curator), "id", paging.page())
+  tx.page<Account>(access.accounts(curator), "id", paging.page())
 }
 
 data NewAccount is Json { name: Name, role: Role }
 data Added is Json, Row { id: Int }
 
-fn add_account(curator: Curator, edit tx: Tx, new: NewAccount) -> Created<Added> {
+fn add_account(admin: Admin, edit tx: Tx, new: NewAccount) -> Created<Added> {
   Created(row.required(tx.execute_one<Added>("""
-    insert into {access.accounts_to_manage(curator)} (name, role) values ({new.name}, {new.role})
+    insert into {access.accounts_to_manage(admin)} (name, role) values ({new.name}, {new.role})
     returning *
     """)))
 }
@@ -36,9 +36,8 @@ fn add_account(curator: Curator, edit tx: Tx, new: NewAccount) -> Created<Added>
 // The last token that the account was issued stops working. ADMIN_TOKEN is a setting, so it goes on
 // signing in as account 1. `must_change` fails with 404 if no row matches.
 fn replace_token(curator: Curator, edit tx: Tx, id: Int) -> http.Response {
+  account = access.account_to_reissue(curator, id)
   token = auth.new_token()
-  tx.must_change(
-    "update {access.accounts_to_manage(curator)} set token_hash = {token.hash} where id = {id}"
-  )
+  tx.must_change("update {account} set token_hash = {token.hash} where id = {id}")
   http.json_with_token(201, "token", token)
 }

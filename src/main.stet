@@ -31,6 +31,8 @@
 // - A part is promised twice. rules.stet refuses that, and so does a unique index.
 // - A volunteer does a curator's job. access.stet only lets a Curator write those tables, and
 //   `add_routes` is proved to keep the accounts, and every write but intake, for curators.
+// - A curator gets a token for someone else's account. access.stet only lets one write their own
+//   account's row, unless they're admin.
 // - Someone acts after their token was replaced. access.stet's callers look at it again in the
 //   route's transaction, and package.stet keeps routes from taking the library's, which don't.
 // - A stranger sees the register. `add_routes` is proved to add no such route.

@@ -72,35 +72,39 @@ const writes = [
   ("/numbers/2027.1/corrections", `{"reason":"A slip","donor":"Ada Hale"}`),
   ("/conditions/1/release", `{"reason":"The donor wrote"}`),
   ("/accounts", `{"name":"Di","role":"curator"}`),
-  ("/accounts/1/token", `{}`),
+  ("/accounts/2/token", `{}`),
 ]
 
-fn snapshot() -> Text {
-  accounts = test_db.rows("select id, coalesce(token_hash::text, '') from account where id <> 2")
+// This leaves out the sender's own token.
+fn snapshot(sender_id: Int) -> Text {
+  accounts =
+    test_db.rows("select id, coalesce(token_hash::text, '') from account where id <> {sender_id}")
   "{accounts} {curator().get("/gifts").body} {scene.look_up("2027.1").body}"
 }
 
 test "a write that's still arriving is only saved if its token hasn't ended" {
   set_time_limit(5m)
   with_server(() => {
-    cy = add_account("cy", "curator")
+    _ = add_account("cy", "curator")
     gift = add_gift("Ada")
     (box, _) = (add_object(gift, "Box", ["a", "b", "c", "d"]), add_object(gift, "Cup"))
     _ = (scene.lend(["{box}.1"]), scene.exhibit(["{box}.2"]), scene.propose(["{box}.3"]))
     _ = scene.add_condition(gift, "no_exhibit", [box])
-    before = snapshot()
 
     (path, body) = writes[each(0..writes.size)]
+    sender_id = if path.starts_with("/accounts") { 1 } else { 2 }
+    sender = scene.new_token("sender", sender_id)
+    before = snapshot(sender_id)
     has_ended = each(false, true)
     (reply, _) = tasks.all(
-      () => cy.with_slow_body(1s).post(path, body),
+      () => sender.with_slow_body(1s).post(path, body),
       () => {
         wait(200ms)
-        if has_ended { _ = scene.new_token("successor", account_id: 2) }
+        if has_ended { _ = scene.new_token("successor", sender_id) }
       },
     )
 
-    expect (snapshot() == before) == has_ended
+    expect (snapshot(sender_id) == before) == has_ended
     expect if has_ended { reply.status() == 401 } else { reply.status() is 200 | 201 }
   })
 }
