@@ -1,0 +1,46 @@
+// A write is refused if it was sent something that it would have to ignore.
+import keys
+import server/scenarios { Reply, anonymous }
+import ./scene { add_account, add_condition, add_gift, add_object, curator, gift_body, with_server }
+
+with scenarios, Keys, keys.KeyChecks = scene.fake_keys()
+
+fn expect_unknown_name(reply: Reply) {
+  expect reply.status() == 400 and reply.text_at("code") == "unknown_name"
+}
+
+test "numbers in the address don't end a whole loan, condition or proposal" {
+  with_server(() => {
+    val = add_account("Val", "volunteer")
+    gift = add_gift("Ada", "2026-05-01")
+    (teapot, jug) = (add_object(gift, "Teapot"), add_object(gift, "Jug", ["jug", "stopper"]))
+    _ = (add_condition(gift, "no_loan", [teapot]), scene.lend([jug]))
+
+    slip = "/loans/1/return?numbers=2026.1.2.1"
+    expect_unknown_name(curator().post(slip, ""))
+    expect curator().get("/loans/1").json_at("still_out") == `["2026.1.2.1","2026.1.2.2"]`
+    expect val.post(slip, "").status() == 403 and anonymous().post(slip, "").status() == 401
+
+    reason = `{"reason":"The donor wrote"}`
+    expect_unknown_name(curator().post("/conditions/1/release?numbers=2026.1.1.1", reason))
+    expect curator().get("/changes").json_at("items") == "[]"
+    expect_unknown_name(val.post("/gifts?x=1", gift_body("Ben")))
+    expect curator().get("/gifts?x=1").int_at("items.size") == 1
+    expect scene.post_return(1).status() == 200
+
+    _ = scene.propose([jug])
+    expect_unknown_name(curator().post("/disposals/2/complete?numbers=2026.1.2.1", ""))
+    expect curator().get("/disposals/2").text_at("state") == "proposed_for_disposal"
+  })
+}
+
+test "a query parameter is refused before any 409, and a bare question mark has none" {
+  with_server(() => {
+    _ = scene.lend([add_object(add_gift("Ada"), "Jug")])
+    keyed = curator().with_header("idempotency-key", "k")
+    expect keyed.post("/loans/1/return?", "").status() == 200
+    expect scene.post_return(1).text_at("code") == "closed"
+    expect keyed.post("/loans/1/return", "\{}").text_at("code") == "key_reused"
+    for client in [curator(), keyed] { expect_unknown_name(client.post("/loans/1/return?x=1", "")) }
+  })
+}
