@@ -6,6 +6,7 @@ import server/scenarios { anonymous, start, wait }
 import server/test_db
 import server/two_worlds
 import ./scene { add_account, add_gift, add_object, curator, gift_body, with_server }
+import ./writes
 
 with scenarios, Keys, KeyChecks = scene.fake_keys()
 
@@ -54,47 +55,14 @@ test "a curator can't take an account back with a request that began before the 
   })
 }
 
-// Each of these works on the register that the test below sets up.
-const writes = [
-  ("/gifts", `{"donor":"Ben","credit_line":"Gift of Ben","received_on":"2027-02-01"}`),
-  ("/gifts/2027.1/objects", `{"title":"Doll"}`),
-  ("/objects/2027.1.1/parts", `{"name":"e"}`),
-  ("/gifts/2027.1/conditions", `{"kind":"no_loan","wording":"Not to leave","covers":["2027.1"]}`),
-  ("/objects/2027.1.1/split", `{"title":"Lid","numbers":["2027.1.1.4"]}`),
-  ("/sets", `{"title":"Pair","numbers":["2027.1.1.4","2027.1.2"]}`),
-  ("/loans", `{"borrower":"County Hall","due_on":"2028-01-01","numbers":["2027.1.2"]}`),
-  ("/loans/1/return", `{}`),
-  ("/exhibits", `{"title":"Tea time","numbers":["2027.1.2"]}`),
-  ("/exhibits/2/close", `{}`),
-  ("/disposals", `{"reason":"Moth","numbers":["2027.1.2"]}`),
-  ("/disposals/3/complete", `{}`),
-  ("/disposals/3/withdraw", `{}`),
-  ("/numbers/2027.1/corrections", `{"reason":"A slip","donor":"Ada Hale"}`),
-  ("/conditions/1/release", `{"reason":"The donor wrote"}`),
-  ("/accounts", `{"name":"Di","role":"curator"}`),
-  ("/accounts/2/token", `{}`),
-]
-
-// This leaves out the sender's own token.
-fn snapshot(sender_id: Int) -> Text {
-  accounts =
-    test_db.rows("select id, coalesce(token_hash::text, '') from account where id <> {sender_id}")
-  "{accounts} {curator().get("/gifts").body} {scene.look_up("2027.1").body}"
-}
-
 test "a write that's still arriving is only saved if its token hasn't ended" {
   set_time_limit(5m)
   with_server(() => {
-    _ = add_account("cy", "curator")
-    gift = add_gift("Ada")
-    (box, _) = (add_object(gift, "Box", ["a", "b", "c", "d"]), add_object(gift, "Cup"))
-    _ = (scene.lend(["{box}.1"]), scene.exhibit(["{box}.2"]), scene.propose(["{box}.3"]))
-    _ = scene.add_condition(gift, "no_exhibit", [box])
-
-    (path, body) = writes[each(0..writes.size)]
+    writes.set_up()
+    (path, body) = writes.all[each(0..writes.all.size)]
     sender_id = if path.starts_with("/accounts") { 1 } else { 2 }
     sender = scene.new_token("sender", sender_id)
-    before = snapshot(sender_id)
+    before = writes.snapshot(sender_id)
     has_ended = each(false, true)
     (reply, _) = tasks.all(
       () => sender.with_slow_body(1s).post(path, body),
@@ -104,7 +72,7 @@ test "a write that's still arriving is only saved if its token hasn't ended" {
       },
     )
 
-    expect (snapshot(sender_id) == before) == has_ended
+    expect (writes.snapshot(sender_id) == before) == has_ended
     expect if has_ended { reply.status() == 401 } else { reply.status() is 200 | 201 }
   })
 }

@@ -2,6 +2,7 @@
 import keys
 import server/scenarios { Reply, anonymous }
 import ./scene { add_account, add_condition, add_gift, add_object, curator, gift_body, with_server }
+import ./writes
 
 with scenarios, Keys, keys.KeyChecks = scene.fake_keys()
 
@@ -42,5 +43,15 @@ test "a query parameter is refused before any 409, and a bare question mark has 
     expect scene.post_return(1).text_at("code") == "closed"
     expect keyed.post("/loans/1/return", "\{}").text_at("code") == "key_reused"
     for client in [curator(), keyed] { expect_unknown_name(client.post("/loans/1/return?x=1", "")) }
+  })
+}
+
+test "no write goes ahead with a query parameter" {
+  query = each("x=1", "x", "x=", "=1", "&numbers=2027.1.1.1", "limit=1", "reason=Moth", "%ff")
+  with_server(() => {
+    writes.set_up()
+    before = writes.snapshot(sender_id: 1)
+    for (path, body) in writes.all { expect_unknown_name(curator().post("{path}?{query}", body)) }
+    expect writes.snapshot(sender_id: 1) == before
   })
 }
