@@ -29,8 +29,11 @@ None.
 15. A loan always shows all that it took, and each of those is either still out or in exactly one
     return.
 16. Nobody but admin, which is account 1, can add an account or get a token for someone else's.
+17. A write never goes ahead while ignoring a query parameter that it was sent.
 
 ## Other rules
+- A write's query parameter gets its 400 before another curator's 403 under `/accounts`, and before
+  a 404 for the thing that its path names. A `?` with nothing after it isn't a parameter.
 - Nobody sees anything without an account, since a donor may be anonymous in the credit line.
 - A change that the database had already begun when its token was replaced may still be saved. It
   counts as having come first.

@@ -11,6 +11,7 @@ import server/db { Tx }
 import server/http { SignedIn, Staff }
 import server/tables
 import server/verbs
+import ./requests
 
 // ## Callers
 
@@ -28,13 +29,18 @@ fn Token.account_id(self) -> Int {
 
 fn Token.account(self) -> Text { "{@account_id()}" }
 
+// Every route takes one of the callers below, and is admitted before the library looks for a
+// repeat. So that's where the request's query string is checked.
+pub data Sent { request: http.Request }
+
 // Anyone who has an account, including a curator.
 pub check Volunteer {}
 
 pub Volunteer is verbs.Caller<Token> {
   checks = ["current token"]
-  fn admit(take by: SignedIn<Token>, _: (), edit tx: Tx) -> Volunteer {
+  fn admit(take by: SignedIn<Token>, sent: Sent, edit tx: Tx) -> Volunteer {
     must_have_current_token(edit tx, by)
+    requests.check_query(sent.request)
     Volunteer {}
   }
 }
@@ -43,8 +49,9 @@ pub check Curator { staff: Staff<Token> }
 
 pub Curator is verbs.Caller<Token> {
   checks = ["current token"]
-  fn admit(take by: Staff<Token>, _: (), edit tx: Tx) -> Curator {
+  fn admit(take by: Staff<Token>, sent: Sent, edit tx: Tx) -> Curator {
     must_have_current_token(edit tx, http.caller_of_staff(by))
+    requests.check_query(sent.request)
     Curator { staff: by }
   }
 }
@@ -54,8 +61,8 @@ pub check Admin { curator: Curator }
 
 pub Admin is verbs.Caller<Token> {
   checks = ["current token", "account 1"]
-  fn admit(take by: Staff<Token>, _: (), edit tx: Tx) -> Admin {
-    Curator.admit(by, (), edit tx).as_admin()
+  fn admit(take by: Staff<Token>, sent: Sent, edit tx: Tx) -> Admin {
+    Curator.admit(by, sent, edit tx).as_admin()
   }
 }
 
