@@ -55,3 +55,29 @@ test "no write goes ahead with a query parameter" {
     expect writes.snapshot(sender_id: 1) == before
   })
 }
+
+test "closing, withdrawing and issuing a token take no fields, and nothing but an empty object" {
+  with_server(() => {
+    val = add_account("Val", "volunteer")
+    gift = add_gift("Ada", "2026-05-01")
+    tea = add_object(gift, "Tea things", ["teapot", "tray"])
+    _ = (scene.exhibit([tea]), scene.propose([add_object(gift, "Jug", ["jug", "stopper"])]))
+    for (path, slip) in [
+      ("/exhibits/1/close", `{"numbers": ["2026.1.1.2"]}`),
+      ("/disposals/2/withdraw", `{"numbers": ["2026.1.2.1"]}`),
+      ("/accounts/2/token", `{"role": "curator"}`),
+    ] {
+      expect_unknown_name(curator().post(path, slip))
+      for body in ["junk", "[]", "null"] { expect curator().post(path, body).status() == 400 }
+    }
+
+    for part in ["{tea}.1", "{tea}.2"] { expect scene.part_at(part).status == "on_exhibit" }
+    expect curator().get("/disposals/2").text_at("state") == "proposed_for_disposal"
+    expect val.get("/gifts").status() == 200
+
+    nothing = each("", "\{}", " \{ }\n")
+    expect curator().post("/exhibits/1/close", nothing).status() == 200
+    expect curator().post("/disposals/2/withdraw", nothing).status() == 200
+    expect curator().post("/accounts/2/token", nothing).status() == 201
+  })
+}
