@@ -81,3 +81,22 @@ test "closing, withdrawing and issuing a token take no fields, and nothing but a
     expect curator().post("/accounts/2/token", nothing).status() == 201
   })
 }
+
+test "no write goes ahead with a field that it doesn't know, or a body that isn't an object" {
+  with_server(() => {
+    writes.set_up()
+    before = writes.snapshot(sender_id: 1)
+    (path, body) = writes.all[each(0..writes.all.size)]
+    opening: Text = if body == `{}` { `{` } else { "{body.trim_suffix(`}`)}," }
+    for value in [`["2027.1.1.2"]`, "null"] {
+      expect_unknown_name(curator().post(path, "{opening}\"only\":{value}}"))
+    }
+
+    for other in ["junk", "[]", "null", " ", "[{body}]", "{body}{body}"] {
+      expect curator().post(path, other).status() == 400
+    }
+
+    expect curator().post(path, "only=2027.1.1.2", :form).status() == 400
+    expect writes.snapshot(sender_id: 1) == before
+  })
+}
