@@ -29,7 +29,7 @@ None.
 15. A loan always shows all that it took, and each of those is either still out or in exactly one
     return.
 16. Nobody but admin, which is account 1, can add an account or get a token for someone else's.
-17. A write never goes ahead while ignoring a query parameter that it was sent.
+17. A write never goes ahead while ignoring a field or a query parameter that it was sent.
 
 ## Other rules
 - A write's query parameter gets its 400 before another curator's 403 under `/accounts`, and before

@@ -8,6 +8,7 @@ import server/row
 import server/verbs { Verbs }
 import ./access { Admin, Curator, Role }
 import ./fields { Name, Paging }
+import ./requests { NoFields }
 
 pub fn add_routes(edit router: http.Router<access.Token>) {
   router.query("GET /accounts", list)
@@ -35,8 +36,15 @@ fn add_account(admin: Admin, edit tx: Tx, new: NewAccount) -> Created<Added> {
 
 // The last token that the account was issued stops working. ADMIN_TOKEN is a setting, so it goes on
 // signing in as account 1. `must_change` fails with 404 if no row matches.
-fn replace_token(curator: Curator, edit tx: Tx, id: Int) -> http.Response {
+fn replace_token(
+  curator: Curator,
+  edit tx: Tx,
+  id: Int,
+  body: http.Body,
+  no_fields: http.Later<NoFields>,
+) -> http.Response {
   account = access.account_to_reissue(curator, id)
+  requests.check_empty(body, no_fields)
   token = auth.new_token()
   tx.must_change("update {account} set token_hash = {token.hash} where id = {id}")
   http.json_with_token(201, "token", token)

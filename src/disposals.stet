@@ -14,6 +14,7 @@ import ./fields { Paging, Wording }
 import ./holds { Filter, State, WithParts }
 import ./numbers { NumberList }
 import ./replies { Saved, saved }
+import ./requests { NoFields }
 
 pub fn add_routes(edit router: http.Router<access.Token>) {
   router.query("GET /disposals", list)
@@ -90,7 +91,14 @@ fn complete(
   saved(id)
 }
 
-fn withdraw(curator: Curator, edit tx: Tx, id: Int) -> Saved<Int> {
+fn withdraw(
+  curator: Curator,
+  edit tx: Tx,
+  id: Int,
+  body: http.Body,
+  no_fields: http.Later<NoFields>,
+) -> Saved<Int> {
+  requests.check_empty(body, no_fields)
   _ = error.found(tx.find<Disposal>(all_disposals(), id))
   holds.release(curator, edit tx, id, from: :proposed_for_disposal, to: :withdrawn)
   saved(id)

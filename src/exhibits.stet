@@ -12,6 +12,7 @@ import ./fields { Name, Paging }
 import ./holds { Filter, State, WithParts }
 import ./numbers { NumberList }
 import ./replies { Saved, saved }
+import ./requests { NoFields }
 
 pub fn add_routes(edit router: http.Router<access.Token>) {
   router.query("GET /exhibits", list)
@@ -51,7 +52,14 @@ fn open_exhibit(curator: Curator, edit tx: Tx, new: NewExhibit) -> Saved<Int> {
   saved(id)
 }
 
-fn close(curator: Curator, edit tx: Tx, id: Int) -> Saved<Int> {
+fn close(
+  curator: Curator,
+  edit tx: Tx,
+  id: Int,
+  body: http.Body,
+  no_fields: http.Later<NoFields>,
+) -> Saved<Int> {
+  requests.check_empty(body, no_fields)
   _ = error.found(tx.find<Exhibit>(all_exhibits(), id))
   holds.release(curator, edit tx, id, from: :on_exhibit, to: :closed)
   saved(id)

@@ -35,8 +35,8 @@
 //   account's row, unless they're admin.
 // - Someone acts after their token was replaced. access.stet's callers look at it again in the
 //   route's transaction, and package.stet keeps routes from taking the library's, which don't.
-// - A write ignores a query parameter. Those same callers refuse one, and requests.tests tries
-//   every route.
+// - A write ignores a query parameter or a field. Those same callers refuse a parameter, each
+//   handler reads its body, and requests.tests tries both on every route.
 // - A stranger sees the register. `add_routes` is proved to add no such route.
 
 import cores
