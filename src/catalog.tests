@@ -25,3 +25,35 @@ test "an object is found by its title or the name of a part" {
     expect found.int_at("items.size") == 2 and found.text_at("items.1.number") == "2027.1.3"
   })
 }
+
+data Listed is Json { number: Text }
+
+// Returns the numbers that a search finds. `path` ends with the parameter's name.
+fn search(path: Str, sought: Str) -> List<Text> {
+  items = curator().get("{path}={sought.percent_encode()}").json_at("items")
+  json.decode<List<Listed>>(items).map(item => copy item.number)
+}
+
+fn by_donor(sought: Str) -> List<Text> { search("/gifts?donor", sought) }
+fn by_word(sought: Str) -> List<Text> { search("/objects?word", sought) }
+
+test "a search ignores accents and the shape of an apostrophe, and shows what was typed" {
+  with_server(() => {
+    for donor in ["Ada", "Ben", "Mary O’Brien", "Émile Roy", "Rene\u{301}e Fox"] {
+      _ = add_gift(donor, "2026-05-01")
+    }
+
+    expect by_donor("o'brien") == ["2026.3"] and by_donor("EMILE") == ["2026.4"]
+    expect curator().get("/gifts?donor=o'brien").text_at("items.0.donor") == "Mary O’Brien"
+    expect by_donor("Renee") == ["2026.5"] and by_donor("Ren\u{e9}e") == ["2026.5"]
+    expect curator().get("/gifts?donor=Renee").text_at("items.0.donor") == "Rene\u{301}e Fox"
+    expect by_donor("Áda") == ["2026.1"] and by_donor("%") == []
+    expect scene.correct("2026.2", [("donor", "Zoë Ross")]).status() == 201
+    expect by_donor("zoe") == ["2026.2"] and by_donor("Ben") == []
+
+    _ = add_object("2026.1", "Teapot")
+    expect add_object("2026.3", "Child's café chair", ["frame", "crêpe cushion"]) == "2026.3.1"
+    expect by_word("child’s cafe") == ["2026.3.1"] and by_word("CREPE") == ["2026.3.1"]
+    expect by_word("caf_") == []
+  })
+}
