@@ -57,3 +57,51 @@ test "a search ignores accents and the shape of an apostrophe, and shows what wa
     expect by_word("caf_") == []
   })
 }
+
+// The spellings in a row are the same to a search, and no two rows are.
+const alike: List<List<Text>> = [
+  ["e", "E", "é", "È", "e\u{301}", "E\u{308}", "ệ", "ê\u{323}", "e\u{323}\u{302}"],
+  ["c", "Ç", "č", "c\u{327}"],
+  ["i", "I", "İ", "ï"],
+  ["ø", "Ø", "ǿ", "Ø\u{301}"],
+  ["ł", "Ł"],
+  ["'", "‘", "’"],
+  ["и", "И"],
+  ["й", "Й"],
+  ["か"],
+  ["が"],
+  ["🫖"],
+  [""],
+  ["%"],
+  ["_"],
+  ["."],
+  ["*"],
+  [`\`],
+  ["["],
+  ["("],
+  ["|"],
+]
+
+test "each spelling finds all that are like it and no others, in a donor, a title or a part" {
+  set_time_limit(5m)
+  place = each("donor", "title", "part")
+  with_server(() => {
+    gift = add_gift("Ada")
+    saved = alike.map(row => row.map(spelling => {
+      text = "Ab{spelling}yz"
+      match place {
+        "donor" => add_gift(text)
+        "title" => add_object(gift, text, ["lid"])
+        else => add_object(gift, "Box", ["lid", text])
+      }
+    }))
+
+    for index, row in alike {
+      for spelling in row {
+        sought = "b{spelling}y"
+        found = if place == "donor" { by_donor(sought) } else { by_word(sought) }
+        expect found == saved[index]
+      }
+    }
+  })
+}
