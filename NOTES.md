@@ -85,4 +85,6 @@ None.
   were recorded. A list of disposals shows `confirmed`, but not `to_confirm`.
 - `confirmed` is empty for a disposal that isn't complete, or was completed before confirming began.
 - A loan, an exhibit or a disposal lists the numbers that its parts had at the time.
+- A search ignores case in every alphabet, and takes `ı` for `i`. Accents on letters that aren't
+  Latin have to match.
 - The list of objects leaves out those that regrouping has emptied, and keeps those disposed of.

@@ -11,6 +11,7 @@ import ./conditions { Condition }
 import ./fields { Name, Paging }
 import ./labels
 import ./numbers { Level, Number }
+import ./patterns
 import ./rules { Status }
 
 pub fn add_routes(edit router: http.Router<access.Token>) {
@@ -156,9 +157,7 @@ data GiftSearch is http.Query { donor: Name? = none }
 
 fn list_gifts(_: Volunteer, edit tx: Tx, search: GiftSearch, paging: Paging) -> Page<Gift> {
   var rows = access.gifts()
-  if search.donor is some(word) {
-    rows = rows.where("donor ilike '%' || {db.escape_like(word)} || '%'")
-  }
+  if search.donor is some(word) { rows = rows.where("donor ~ {patterns.for_search(word)}") }
 
   tx.page<Gift>(rows, "id", paging.page())
 }
@@ -167,12 +166,12 @@ data ObjectSearch is http.Query { word: Name? = none }
 
 // Lists the objects that still have parts. `word` is looked for in their titles and parts' names.
 fn list_objects(_: Volunteer, edit tx: Tx, search: ObjectSearch, paging: Paging) -> Page<Heading> {
-  pattern = "%{db.escape_like(search.word else "")}%"
+  pattern = patterns.for_search(search.word else "")
   rows = access.objects().where("""
     exists (
       select 1 from {access.labels()} join {access.parts()} on part.id = label.part_id
       where label.object = object.number and label.is_current
-        and (object.title ilike {pattern} or part.name ilike {pattern}))
+        and (object.title ~ {pattern} or part.name ~ {pattern}))
     """)
 
   tx.page<Heading>(rows, "id", paging.page())

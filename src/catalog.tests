@@ -54,7 +54,7 @@ test "a search ignores accents and the shape of an apostrophe, and shows what wa
     _ = add_object("2026.1", "Teapot")
     expect add_object("2026.3", "Child's café chair", ["frame", "crêpe cushion"]) == "2026.3.1"
     expect by_word("child’s cafe") == ["2026.3.1"] and by_word("CREPE") == ["2026.3.1"]
-    expect by_word("caf_") == []
+    expect by_word("caf_") == [] and curator().get("/objects?word=caf%00").status() == 400
   })
 }
 
@@ -62,7 +62,7 @@ test "a search ignores accents and the shape of an apostrophe, and shows what wa
 const alike: List<List<Text>> = [
   ["e", "E", "é", "È", "e\u{301}", "E\u{308}", "ệ", "ê\u{323}", "e\u{323}\u{302}"],
   ["c", "Ç", "č", "c\u{327}"],
-  ["i", "I", "İ", "ï"],
+  ["i", "I", "İ", "ı", "ï"],
   ["ø", "Ø", "ǿ", "Ø\u{301}"],
   ["ł", "Ł"],
   ["'", "‘", "’"],

@@ -6,6 +6,7 @@ import os
 import subprocess
 import time
 import urllib.error
+import urllib.parse
 import urllib.request
 from concurrent.futures import ThreadPoolExecutor
 
@@ -126,6 +127,9 @@ def largest_fields():
         assert expect(201, path, correction(numbers=parts))["parts"] == parts
     expect(400, path, correction(numbers=parts + parts[:1]))
     assert len(expect(200, f"/changes?number={number}")["items"]) == 12
+    for path in ["/gifts?donor=", "/objects?word="]:
+        assert len(expect(200, path + urllib.parse.quote(name))["items"]) == 1
+        assert not expect(200, path + urllib.parse.quote("ộ" * 200))["items"]
     assert [made["parts"] for made in expect(200, back, {"numbers": parts[::-1]})["returns"]] == [parts]
 
 
