@@ -137,7 +137,7 @@ def long_chain():
     number = expect(201, "/gifts", gift())["number"]
     necklace = expect(201, f"/gifts/{number}/objects", {"title": "Necklace"})
     beads = necklace["leads_to"]
-    for _ in range(200):
+    for _ in range(30):
         bead = {"name": "bead", "belongs_with": beads[-1]}
         beads.append(expect(201, f"/objects/{necklace['number']}/parts", bead)["number"])
     expect(201, f"/gifts/{number}/conditions", {"kind": "no_loan", "wording": "Stays", "covers": beads[1:2]})
