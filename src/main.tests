@@ -163,7 +163,9 @@ fn set_up_curator(name: Str) -> Customer {
 fn set_up_roles(name: Str) -> Customer {
   curators = set_up_curator(name).people
   cy_name = "cy {name}"
-  (cy, val) = (add_account(cy_name, "curator"), add_account("val {name}", "volunteer"))
+
+  // The search asks for the first account's token, so that mustn't be Cy's own.
+  (val, cy) = (add_account("val {name}", "volunteer"), add_account(cy_name, "curator"))
   intake = "/gifts /gifts/:gift/objects /gifts/:gift/conditions /objects/:object/parts"
   Customer {
     people: curators + [cy, val],
