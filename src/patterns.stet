@@ -50,4 +50,6 @@ fn find_spellings() -> Map<Char, Text> {
 }
 
 // These are the characters that mean something in a pattern.
-fn escaped(c: Char) -> Text { if `\^$.|?*+()[]{}`.contains("{c}") { `\` + "{c}" } else { "{c}" } }
+fn escaped(c: Char) -> Text {
+  if `\^$.|?*+()[]{}`.contains("{c}") { `\` + "{c}" } else { "{c}" }
+}
