@@ -3,7 +3,7 @@ import tasks
 import server/scenarios { anonymous, day, move_clock }
 import ./scene {
   add_condition, add_gift, add_object, correct, curator, entries_for, issued, lend, obstacles,
-  propose, release, with_server,
+  propose, refusal, release, with_server,
 }
 
 with scenarios, Keys, keys.KeyChecks = scene.fake_keys()
@@ -45,7 +45,7 @@ test "a number keeps the corrections of its parts, their gifts and the objects t
     expect rest.int_at("items.size") == 1 and rest.int_at("items.0.id") == 7
 
     unknown = curator().get("/changes?number=2027.9")
-    expect unknown.status() == 400 and unknown.text_at("code") == "unknown_number"
+    expect refusal(unknown) == `400 unknown_number ["2027.9"]`
   })
 }
 

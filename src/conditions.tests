@@ -1,9 +1,9 @@
 import keys
 import tasks
-import server/scenarios { Reply }
+import server/scenarios
 import server/test_db
 import ./scene {
-  add_condition, add_gift, add_object, condition_ids, curator, issued, look_up, post_part,
+  add_condition, add_gift, add_object, condition_ids, curator, issued, look_up, post_part, refusal,
   with_server,
 }
 
@@ -68,15 +68,12 @@ test "a part that's found later takes on the conditions of its whole object" {
     expect post_part(gift, "lid").status() == 404
 
     _ = add_condition(gift, "no_exhibit", ["{teapot}.2"])
-    expect_hint(post_part(teapot, "strainer"), "unclear_conditions")
+    unclear = post_part(teapot, "strainer")
+    expect refusal(unclear) == "409 unclear_conditions"
+    expect unclear.text_at("error").contains("give belongs_with")
     expect issued(post_part(teapot, "strainer", "{teapot}.1")) == "2027.1.1.4"
     expect condition_ids("2027.1.1.4") == [on_object, on_gift]
   })
-}
-
-fn expect_hint(reply: Reply, code: Str) {
-  expect reply.status() == 409 and reply.text_at("code") == code
-  expect reply.text_at("error").contains("give belongs_with")
 }
 
 test "a teapot's lid takes the teapot's donor and condition, in a set of one gift or of two" {
@@ -86,7 +83,9 @@ test "a teapot's lid takes the teapot's donor and condition, in a set of one gif
     id = add_condition(gift, "no_disposal", [teapot])
     expect issued(scene.make_set([teapot, tray])) == "2026.1.3"
 
-    expect_hint(post_part("2026.1.3", "lid"), "unclear_conditions")
+    unclear = post_part("2026.1.3", "lid")
+    expect refusal(unclear) == "409 unclear_conditions"
+    expect unclear.text_at("error").contains("give belongs_with")
     expect look_up("2026.1.3.3").status() == 404
     expect issued(post_part("2026.1.3", "lid", "2026.1.1.1")) == "2026.1.3.3"
     expect condition_ids("2026.1.3.3") == [id]
@@ -96,14 +95,15 @@ test "a teapot's lid takes the teapot's donor and condition, in a set of one gif
 
     expect add_object(add_gift("Ben", "2026-05-01"), "Spoon") == "2026.2.1"
     expect issued(scene.make_set(["2026.1.3.1", "2026.2.1"])) == "SET.1"
-    expect_hint(post_part("SET.1", "strainer"), "mixed_set")
-    for (number, status, code) in [
-      ("2026.1.3.2", 409, "other_object"),
-      ("2026.2.1", 409, "other_object"),
-      ("2026.9.1.1", 400, "unknown_number"),
+    mixed = post_part("SET.1", "strainer")
+    expect refusal(mixed) == "409 mixed_set"
+      and mixed.text_at("error").contains("give belongs_with")
+    for (number, answer) in [
+      ("2026.1.3.2", "409 other_object"),
+      ("2026.2.1", "409 other_object"),
+      ("2026.9.1.1", `400 unknown_number ["2026.9.1.1"]`),
     ] {
-      reply = post_part("SET.1", "strainer", number)
-      expect reply.status() == status and reply.text_at("code") == code
+      expect refusal(post_part("SET.1", "strainer", number)) == answer
     }
 
     expect issued(post_part("SET.1", "strainer", "2026.1.1.1")) == "SET.1.3"
@@ -246,11 +246,11 @@ test "a ban whose year is mistyped as 2007 is refused, and uses up no number" {
         """,
     )
 
-    expect reply.status() == 400 and reply.text_at("code") == "past_date"
+    expect refusal(reply) == "400 past_date"
     expect add_gift("Di", "2026-05-01") == "2026.4"
 
     early = scene.post_condition("2026.4", "no_disposal", ["2026.4"], until: "2026-04-30")
-    expect early.status() == 400 and early.text_at("code") == "past_date"
+    expect refusal(early) == "400 past_date"
     expect look_up("2026.4").int_at("conditions.size") == 0
     expect scene.post_condition("2026.4", "no_disposal", ["2026.4"], until: "2026-05-01").status()
       == 201

@@ -3,7 +3,7 @@ import keys
 import tasks
 import server/scenarios { Reply }
 import ./scene {
-  add_condition, add_gift, add_object, correct, curator, look_up, part_at, with_server,
+  add_condition, add_gift, add_object, correct, curator, look_up, part_at, refusal, with_server,
 }
 
 with scenarios, Keys, keys.KeyChecks = scene.fake_keys()
@@ -15,8 +15,6 @@ fn changed(reply: Reply) -> List<Text> {
   json.decode<List<ShownChange>>(reply.json_at("changes"))
     .map(change => "{change.number} {change.field}: {change.from} > {change.to}")
 }
-
-fn refusal(reply: Reply) -> Text { "{reply.status()} {reply.text_at("code")}" }
 
 test "a misspelled donor is put right, with an entry that says who, when, why and from what" {
   with_server(() => {

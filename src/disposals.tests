@@ -3,7 +3,7 @@ import tasks
 import server/scenarios { Reply }
 import ./scene {
   add_condition, add_gift, add_object, curator, dispose_of, exhibit, issued, lend, look_up,
-  obstacles, part_at, post_completion, propose, with_server,
+  obstacles, part_at, post_completion, propose, refusal, with_server,
 }
 
 with scenarios, Keys, keys.KeyChecks = scene.fake_keys()
@@ -101,12 +101,6 @@ test "a proposal that's completed and withdrawn at once ends one way" {
   })
 }
 
-// Returns the ids that a completion lacked.
-fn unconfirmed(reply: Reply) -> Text {
-  expect reply.status() == 409 and reply.text_at("code") == "unconfirmed"
-  reply.json_at("details")
-}
-
 // Returns a disposal's state, what it has to confirm, and what it has confirmed.
 fn standing(reply: Reply) -> Text {
   "{reply.text_at("state")} {reply.json_at("to_confirm")} {reply.json_at("confirmed")}"
@@ -129,14 +123,14 @@ test "a clock isn't disposed of until a curator confirms what its donor asked" {
     gift = add_worded_gift()
     clock = add_object(gift, "Clock")
     expect standing(propose([clock])) == "proposed_for_disposal [{family_first}] []"
-    expect unconfirmed(post_completion(1)) == "[1]"
+    expect refusal(post_completion(1)) == "409 unconfirmed [1]"
     expect part_at("{clock}.1").status == "proposed_for_disposal"
 
     later = add_condition(gift, "other", [clock])
     ended = add_condition(gift, "other", [clock], until: "2026-06-01")
     expect curator().get("/disposals/1").json_at("to_confirm")
       == "[{family_first},\{\"id\":{later},\"wording\":\"As the deed says\"}]"
-    expect unconfirmed(post_completion(1, [1])) == "[{later}]"
+    expect refusal(post_completion(1, [1])) == "409 unconfirmed [{later}]"
     expect standing(post_completion(1, [ended, later, 1])) == "disposed [] [1,{later}]"
     expect standing(curator().get("/disposals/1")) == "disposed [] [1,{later}]"
 
@@ -176,7 +170,7 @@ test "a completion that's retried after a refusal or a lost reply is confirmed o
   with_server(() => {
     _ = propose([add_object(add_worded_gift(), "Clock")])
     client = curator().with_header("idempotency-key", "k")
-    expect unconfirmed(client.post("/disposals/1/complete", "")) == "[1]"
+    expect refusal(client.post("/disposals/1/complete", "")) == "409 unconfirmed [1]"
     body = `{"confirmed":[1]}`
     _ = simulate(only: [:lost_reply], () => client.post("/disposals/1/complete", body))
     expect standing(client.post("/disposals/1/complete", body)) == "disposed [] [1]"
@@ -195,7 +189,8 @@ test "a condition that's recorded during a completion either stops it or comes a
     if reply.status() == 200 {
       expect standing(reply) == "disposed [] [1]"
     } else {
-      expect unconfirmed(reply) == "[{id}]" and part_at("{gift}.1.1").status != "disposed"
+      expect refusal(reply) == "409 unconfirmed [{id}]"
+        and part_at("{gift}.1.1").status != "disposed"
     }
   })
 }

@@ -1,9 +1,9 @@
 import keys
 import tasks
-import server/scenarios { Reply, day, kill, move_clock, start, wait }
+import server/scenarios { day, kill, move_clock, start, wait }
 import ./scene {
-  add_condition, add_gift, add_object, curator, lend, obstacles, part_at, returns, post_return,
-  with_server,
+  add_condition, add_gift, add_object, curator, lend, obstacles, part_at, post_return, refusal,
+  returns, with_server,
 }
 
 with scenarios, Keys, keys.KeyChecks = scene.fake_keys()
@@ -81,11 +81,6 @@ test "a loan that's shown singly has what's still out and what has come back, an
   })
 }
 
-// Returns a refusal's status, code and details.
-fn refusal(reply: Reply) -> Text {
-  "{reply.status()} {reply.text_at("code")} {reply.json_at("details")}"
-}
-
 fn whereabouts(number: Str) -> (Text, Int?) {
   part = part_at(number)
   (part.status, part.hold_id)
@@ -140,7 +135,7 @@ test "a loan comes back a few things at a time, while what's back is regrouped a
     expect third.json_at("still_out") == "[]" and third.json_at("parts") == all_four
     for part in ["2026.1.4.1", "2026.1.4.2"] { expect whereabouts(part) == ("on_loan", some(2)) }
     for again in [post_return(1, ["2026.1.1.1"]), post_return(1)] {
-      expect again.status() == 409 and again.text_at("code") == "closed"
+      expect refusal(again) == "409 closed"
     }
 
     expect returns(post_return(2, ["2026.1.3.1"])) == ["2027-03-01 2026.1.4.2"]

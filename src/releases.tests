@@ -1,14 +1,12 @@
 import keys
 import tasks
-import server/scenarios { Reply }
+import server/scenarios
 import ./scene {
   add_condition, add_gift, add_object, curator, issued, lend, look_up, obstacles, part_at,
-  post_completion, propose, release, with_server,
+  post_completion, propose, refusal, release, with_server,
 }
 
 with scenarios, Keys, keys.KeyChecks = scene.fake_keys()
-
-fn refusal(reply: Reply) -> Text { "{reply.status()} {reply.text_at("code")}" }
 
 // Returns the conditions that a part has, and then those that it's free of.
 fn standing(number: Str) -> (List<Int>, List<Int>) {
@@ -63,8 +61,8 @@ test "a release reads its numbers as a loan does, whatever the status, and follo
     scene.dispose_of(["{box}.1", doll])
     expect scene.lend(["{box}.2"]).status() == 201
     expect issued(scene.split_off(box, ["{box}.4"])) == "2027.1.3"
-    expect refusal(release(id, [box, "2027.9"])) == "400 unknown_number"
-    expect refusal(release(id, [box, doll])) == "409 empty_number"
+    expect refusal(release(id, [box, "2027.9"])) == `400 unknown_number ["2027.9"]`
+    expect refusal(release(id, [box, doll])) == `409 empty_number ["2027.1.2"]`
 
     reply = release(id, ["{box}.4", box, "{box}.2"])
     expect reply.json_at("parts") == `["2027.1.3.1","2027.1.1.2","2027.1.1.3"]`

@@ -1,14 +1,12 @@
 // A write is refused if it was sent something that it would have to ignore.
 import keys
-import server/scenarios { Reply, anonymous }
-import ./scene { add_account, add_condition, add_gift, add_object, curator, gift_body, with_server }
+import server/scenarios { anonymous }
+import ./scene {
+  add_account, add_condition, add_gift, add_object, curator, gift_body, refusal, with_server,
+}
 import ./writes
 
 with scenarios, Keys, keys.KeyChecks = scene.fake_keys()
-
-fn expect_unknown_name(reply: Reply) {
-  expect reply.status() == 400 and reply.text_at("code") == "unknown_name"
-}
 
 test "numbers in the address don't end a whole loan, condition or proposal" {
   with_server(() => {
@@ -18,19 +16,21 @@ test "numbers in the address don't end a whole loan, condition or proposal" {
     _ = (add_condition(gift, "no_loan", [teapot]), scene.lend([jug]))
 
     slip = "/loans/1/return?numbers=2026.1.2.1"
-    expect_unknown_name(curator().post(slip, ""))
+    expect refusal(curator().post(slip, "")) == "400 unknown_name"
     expect curator().get("/loans/1").json_at("still_out") == `["2026.1.2.1","2026.1.2.2"]`
     expect val.post(slip, "").status() == 403 and anonymous().post(slip, "").status() == 401
 
     reason = `{"reason":"The donor wrote"}`
-    expect_unknown_name(curator().post("/conditions/1/release?numbers=2026.1.1.1", reason))
+    expect refusal(curator().post("/conditions/1/release?numbers=2026.1.1.1", reason))
+      == "400 unknown_name"
     expect curator().get("/changes").json_at("items") == "[]"
-    expect_unknown_name(val.post("/gifts?x=1", gift_body("Ben")))
+    expect refusal(val.post("/gifts?x=1", gift_body("Ben"))) == "400 unknown_name"
     expect curator().get("/gifts?x=1").int_at("items.size") == 1
     expect scene.post_return(1).status() == 200
 
     _ = scene.propose([jug])
-    expect_unknown_name(curator().post("/disposals/2/complete?numbers=2026.1.2.1", ""))
+    expect refusal(curator().post("/disposals/2/complete?numbers=2026.1.2.1", ""))
+      == "400 unknown_name"
     expect curator().get("/disposals/2").text_at("state") == "proposed_for_disposal"
   })
 }
@@ -42,7 +42,9 @@ test "a query parameter is refused before any 409, and a bare question mark has 
     expect keyed.post("/loans/1/return?", "").status() == 200
     expect scene.post_return(1).text_at("code") == "closed"
     expect keyed.post("/loans/1/return", "\{}").text_at("code") == "key_reused"
-    for client in [curator(), keyed] { expect_unknown_name(client.post("/loans/1/return?x=1", "")) }
+    for client in [curator(), keyed] {
+      expect refusal(client.post("/loans/1/return?x=1", "")) == "400 unknown_name"
+    }
   })
 }
 
@@ -51,7 +53,10 @@ test "no write goes ahead with a query parameter" {
   with_server(() => {
     writes.set_up()
     before = writes.snapshot(sender_id: 1)
-    for (path, body) in writes.all { expect_unknown_name(curator().post("{path}?{query}", body)) }
+    for (path, body) in writes.all {
+      expect refusal(curator().post("{path}?{query}", body)) == "400 unknown_name"
+    }
+
     expect writes.snapshot(sender_id: 1) == before
   })
 }
@@ -67,7 +72,7 @@ test "closing, withdrawing and issuing a token take no fields, and nothing but a
       ("/disposals/2/withdraw", `{"numbers": ["2026.1.2.1"]}`),
       ("/accounts/2/token", `{"role": "curator"}`),
     ] {
-      expect_unknown_name(curator().post(path, slip))
+      expect refusal(curator().post(path, slip)) == "400 unknown_name"
       for body in ["junk", "[]", "null"] { expect curator().post(path, body).status() == 400 }
     }
 
@@ -89,7 +94,7 @@ test "no write goes ahead with a field that it doesn't know, or a body that isn'
     (path, body) = writes.all[each(0..writes.all.size)]
     opening: Text = if body == `{}` { `{` } else { "{body.trim_suffix(`}`)}," }
     for value in [`["2027.1.1.2"]`, "null"] {
-      expect_unknown_name(curator().post(path, "{opening}\"only\":{value}}"))
+      expect refusal(curator().post(path, "{opening}\"only\":{value}}")) == "400 unknown_name"
     }
 
     for other in ["junk", "[]", "null", " ", "[{body}]", "{body}{body}"] {

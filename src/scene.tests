@@ -172,6 +172,15 @@ pub fn entries_for(number: Str) -> List<Int> {
   json.decode<List<ShownEntry>>(items).map(entry => entry.id)
 }
 
+data Refusal is Json { code: Text, details: json.RawJson? }
+
+// Returns a refusal's status and code, followed by its details if it has any.
+pub fn refusal(reply: Reply) -> Text {
+  shown = json.decode<Refusal>(reply.body)
+  details = shown.details else return "{reply.status()} {shown.code}"
+  "{reply.status()} {shown.code} {details.text()}"
+}
+
 data Obstacle is Json { reason: Text, parts: List<Text> }
 
 // Returns each reason for a refusal, followed by the parts that it names.
