@@ -2,8 +2,8 @@ import keys
 import tasks
 import server/scenarios { anonymous, day, move_clock }
 import ./scene {
-  add_condition, add_gift, add_object, correct, curator, entries_for, issued, lend, obstacles,
-  propose, refusal, release, with_server,
+  Terms, add_condition, add_gift, add_object, correct, curator, entries_for, issued, lend,
+  obstacles, propose, refusal, release, with_server,
 }
 
 with scenarios, Keys, keys.KeyChecks = scene.fake_keys()
@@ -79,13 +79,8 @@ test "entries that are made at once all get in, and none turns up behind one tha
 }
 
 // Returns the id of the one condition that the gift comes with.
-fn add_gift_with(kind: Str, until: Str = "null") -> Int {
-  body = """
-    \{"donor": "Di", "credit_line": "Gift of Di", "received_on": "2026-05-01",
-     "conditions": [\{"kind": "{kind}", "wording": "As the deed says", "until": {until}}]}
-    """
-
-  curator().post("/gifts", body).int_at("conditions.0.id")
+fn add_gift_with(kind: Str, until: Text? = none) -> Int {
+  scene.post_gift("Di", "2026-05-01", [Terms { kind, until }]).int_at("conditions.0.id")
 }
 
 fn correct_three_gifts() {
@@ -98,7 +93,7 @@ fn correct_three_gifts() {
   _ = (correct(teapot, [("title", "Brown teapot")]), correct("2026.1.1.1", [("name", "pot")]))
   _ = correct("2026.2", [("credit_line", "Anonymous gift")])
 
-  _ = add_gift_with("no_loan", until: `"2026-06-01"`)
+  _ = add_gift_with("no_loan", until: "2026-06-01")
   days = ["2999-01-01", "2026-06-02", "2025-12-30"]
   expect days.map(on => correct("2026.3", [("received_on", on)]).status()) == [400, 400, 201]
   expect add_gift("Cy", "2025-03-01") == "2025.1"

@@ -3,24 +3,16 @@ import tasks
 import server/scenarios
 import server/test_db
 import ./scene {
-  add_condition, add_gift, add_object, condition_ids, curator, issued, look_up, post_part, refusal,
-  with_server,
+  Terms, add_condition, add_gift, add_object, condition_ids, curator, issued, look_up, post_gift,
+  post_part, refusal, with_server,
 }
 
 with scenarios, Keys, keys.KeyChecks = scene.fake_keys()
 
 test "a gift's conditions cover what's recorded later" {
   with_server(() => {
-    gift = issued(
-      curator().post(
-        "/gifts",
-        """
-          \{"donor": "Ada", "credit_line": "Anonymous gift", "received_on": "2027-02-01",
-           "conditions": [\{"kind": "no_loan", "wording": "Not to leave town", "until": "2040-01-01"}]}
-          """,
-      )
-    )
-
+    ban = Terms { kind: "no_loan", wording: "Not to leave town", until: "2040-01-01" }
+    gift = add_gift("Ada", conditions: [ban])
     expect look_up(gift).text_at("conditions.0.until") == "2040-01-01"
     _ = add_object(gift, "Trunk")
     expect add_condition(gift, "keep_together", [gift]) == 2
@@ -217,16 +209,10 @@ test "a condition covers an object and a part that are recorded at the same time
 
 test "a gift may come with a condition that ends on that day, even if it has passed" {
   with_server(() => {
-    body = """
-      \{"donor": "Ada", "credit_line": "Gift of Ada", "received_on": "2026-05-01",
-       "conditions": [\{"kind": "no_loan", "wording": "Not today", "until": "2026-05-01"}]}
-      """
-
-    expect curator()
-        .post("/gifts", body.replace(`"until": "2026-05-01"`, `"until": "2026-04-30"`))
-        .text_at("code")
-      == "past_date"
-    expect issued(curator().post("/gifts", body)) == "2026.1"
+    early = post_gift("Ada", "2026-05-01", [Terms { kind: "no_loan", until: "2026-04-30" }])
+    expect refusal(early) == "400 past_date"
+    expect add_gift("Ada", "2026-05-01", [Terms { kind: "no_loan", until: "2026-05-01" }])
+      == "2026.1"
 
     // An object's number has no day of its own.
     doll = add_object("2026.1", "Doll")
@@ -234,18 +220,21 @@ test "a gift may come with a condition that ends on that day, even if it has pas
   })
 }
 
+test "a gift's condition whose `until` is null holds for good" {
+  with_server(() => {
+    body = scene.gift_body("Ada", conditions: [Terms { kind: "no_loan", until: "soon" }])
+    reply = curator().post("/gifts", body.replace(`"soon"`, "null"))
+    expect not reply.contains("until")
+    cup = add_object(issued(reply), "Cup")
+    expect scene.obstacles(scene.lend([cup])) == ["no_loan {cup}.1"]
+  })
+}
+
 test "a ban whose year is mistyped as 2007 is refused, and uses up no number" {
   with_server(() => {
     for donor in ["Ada", "Ben", "Cy"] { _ = add_gift(donor, "2026-05-01") }
-    reply = curator().post(
-      "/gifts",
-      """
-        \{"donor": "Di", "credit_line": "Gift of Di", "received_on": "2026-05-01", "conditions": [
-          \{"kind": "no_loan", "wording": "Not to leave town"},
-          \{"kind": "no_disposal", "wording": "Keep it for 44 years", "until": "2007-01-01"}]}
-        """,
-    )
-
+    slip = Terms { kind: "no_disposal", wording: "Keep it for 44 years", until: "2007-01-01" }
+    reply = post_gift("Di", "2026-05-01", [Terms { kind: "no_loan" }, slip])
     expect refusal(reply) == "400 past_date"
     expect add_gift("Di", "2026-05-01") == "2026.4"
 

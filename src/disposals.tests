@@ -2,7 +2,7 @@ import keys
 import tasks
 import server/scenarios { Reply }
 import ./scene {
-  add_condition, add_gift, add_object, curator, dispose_of, exhibit, issued, lend, look_up,
+  Terms, add_condition, add_gift, add_object, curator, dispose_of, exhibit, issued, lend, look_up,
   obstacles, part_at, post_completion, propose, refusal, with_server,
 }
 
@@ -110,12 +110,9 @@ const family_first: Str = `{"id":1,"wording":"Offer it back to my family first"}
 
 // Its one condition is `family_first`.
 fn add_worded_gift() -> Text {
-  body = """
-    \{"donor": "Cy", "credit_line": "Gift of Cy", "received_on": "2026-05-01",
-     "conditions": [\{"kind": "other", "wording": "Offer it back to my family first"}]}
-    """
-
-  issued(curator().post("/gifts", body))
+  add_gift("Cy", "2026-05-01", [
+    Terms { kind: "other", wording: "Offer it back to my family first" },
+  ])
 }
 
 test "a clock isn't disposed of until a curator confirms what its donor asked" {

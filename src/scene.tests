@@ -32,12 +32,20 @@ pub fn new_token(name: Str, account_id: Int) -> TestClient {
   with_token(name, curator().post("/accounts/{account_id}/token", "").text_at("token"))
 }
 
-pub fn gift_body(donor: Str, received_on: Str = "2027-02-01") -> Text {
-  json.object()
+// A condition that comes with a gift.
+pub data Terms is Json { kind: Text, wording: Text = "As the deed says", until: Text? = none }
+
+pub fn gift_body(
+  donor: Str,
+  received_on: Str = "2027-02-01",
+  conditions: List<Terms> = [],
+) -> Text {
+  var body = json.object()
     .put("donor", donor)
     .put("credit_line", "Gift of {donor}")
     .put("received_on", received_on)
-    .finish()
+  if not conditions.is_empty() { body = body.put("conditions", conditions) }
+  body.finish()
 }
 
 // Returns the number that a change issued.
@@ -46,8 +54,12 @@ pub fn issued(reply: Reply) -> Text {
   reply.text_at("number")
 }
 
-pub fn add_gift(donor: Str, received_on: Str = "2027-02-01") -> Text {
-  issued(curator().post("/gifts", gift_body(donor, received_on)))
+pub fn post_gift(donor: Str, received_on: Str, conditions: List<Terms> = []) -> Reply {
+  curator().post("/gifts", gift_body(donor, received_on, conditions))
+}
+
+pub fn add_gift(donor: Str, received_on: Str = "2027-02-01", conditions: List<Terms> = []) -> Text {
+  issued(post_gift(donor, received_on, conditions))
 }
 
 pub fn look_up(number: Str) -> Reply { curator().get("/numbers/{number}") }
