@@ -1,5 +1,8 @@
 import keys
 import server/scenarios
+import server/test_db
+import ./database
+import ./main as program
 import ./scene { curator, new_token, with_server, with_token }
 
 with scenarios, Keys, keys.KeyChecks = scene.fake_keys()
@@ -25,5 +28,19 @@ test "only admin adds an account or issues another's token, so a curator can be 
     admin = new_token("admin again", account_id: 1)
     expect admin.post("/accounts", new_curator).status() == 201
     expect admin.post("/accounts/4/token", "").status() == 201
+  })
+}
+
+test "the server only starts with an ADMIN_TOKEN of at least 16 bytes" {
+  test_db.run(program.main, database.Migrations.steps, autostart: false, () => {
+    _ = Keys.known.swap_remove("ADMIN_TOKEN")
+    if each(false, true) { Keys.put("ADMIN_TOKEN", "x".repeat(15).bytes) }
+    refused = scenarios.run_command("")
+    expect refused.exit_code == 2 and refused.stderr.contains("ADMIN_TOKEN")
+
+    Keys.put("ADMIN_TOKEN", "x".repeat(16).bytes)
+    scenarios.start([])
+    admin = with_token("admin", "x".repeat(16))
+    expect scenarios.becomes_true(1m, () => admin.get("/gifts").end is :status(200))
   })
 }

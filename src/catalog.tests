@@ -1,6 +1,6 @@
 import keys
 import server/scenarios
-import ./scene { add_gift, add_object, curator, with_server }
+import ./scene { add_gift, add_object, by_donor, by_word, curator, with_server }
 
 with scenarios, Keys, keys.KeyChecks = scene.fake_keys()
 
@@ -25,17 +25,6 @@ test "an object is found by its title or the name of a part" {
     expect found.int_at("items.size") == 2 and found.text_at("items.1.number") == "2027.1.3"
   })
 }
-
-data Listed is Json { number: Text }
-
-// Returns the numbers that a search finds. `path` ends with the parameter's name.
-fn search(path: Str, sought: Str) -> List<Text> {
-  items = curator().get("{path}={sought.percent_encode()}").json_at("items")
-  json.decode<List<Listed>>(items).map(item => copy item.number)
-}
-
-fn by_donor(sought: Str) -> List<Text> { search("/gifts?donor", sought) }
-fn by_word(sought: Str) -> List<Text> { search("/objects?word", sought) }
 
 test "a search ignores accents and the shape of an apostrophe, and shows what was typed" {
   with_server(() => {

@@ -64,6 +64,16 @@ pub fn add_gift(donor: Str, received_on: Str = "2027-02-01", conditions: List<Te
 
 pub fn look_up(number: Str) -> Reply { curator().get("/numbers/{number}") }
 
+data Listed is Json { number: Text }
+
+// Returns the numbers on a page of gifts or objects.
+pub fn listed(path: Str) -> List<Text> {
+  json.decode<List<Listed>>(curator().get(path).json_at("items")).map(item => copy item.number)
+}
+
+pub fn by_donor(sought: Str) -> List<Text> { listed("/gifts?donor={sought.percent_encode()}") }
+pub fn by_word(sought: Str) -> List<Text> { listed("/objects?word={sought.percent_encode()}") }
+
 pub fn add_object(gift: Str, title: Str, parts: List<Text> = []) -> Text {
   body = json.object().put("title", title).put("parts", parts).finish()
   issued(curator().post("/gifts/{gift}/objects", body))
@@ -115,7 +125,7 @@ pub fn lend(numbers: List<Text>, due_on: Str = "2028-01-01") -> Reply {
 
 // With no `numbers`, this sends no body.
 pub fn post_return(id: Int, numbers: List<Text>? = none, by: TestClient? = none) -> Reply {
-  body = numbers.map(listed => json.object().put("numbers", listed).finish()) else ""
+  body = numbers.map(given => json.object().put("numbers", given).finish()) else ""
   (by else curator()).post("/loans/{id}/return", body)
 }
 
@@ -172,7 +182,7 @@ pub fn correct(number: Str, values: [(Str, Str)], by: TestClient? = none) -> Rep
 // With no `numbers`, this releases the whole condition.
 pub fn release(id: Int, numbers: List<Text>? = none) -> Reply {
   var body = json.object().put("reason", "The donor wrote")
-  if numbers is some(listed) { body = body.put("numbers", listed) }
+  if numbers is some(given) { body = body.put("numbers", given) }
   curator().post("/conditions/{id}/release", body.finish())
 }
 
