@@ -28,6 +28,9 @@ limits src/main.stet
   only src/changes may use src/access.entries_to_record, src/access.corrected_values_to_record
   only src/changes may use src/access.released_parts_to_record
 
+  // One module works out what a release has freed. The record only lists an entry's own parts.
+  only src/bindings, src/changes may use src/access.released_parts
+
   // The rules only know what they're told, so one module loads the conditions and asks them.
   only src/clearance may use src/rules.clear, src/rules.clear_return
 

@@ -7,6 +7,7 @@ import server/db { Page, Tx }
 import server/http { Created }
 import server/verbs { Verbs }
 import ./access { Volunteer }
+import ./bindings
 import ./conditions { Condition }
 import ./fields { Name, Paging }
 import ./labels
@@ -117,19 +118,10 @@ fn read_objects(edit tx: Tx, wanted: Set<Number>) -> List<Object> {
         select former.number from {access.labels()} former
         where former.part_id = part.id and not former.is_current order by former.id
       ) as former_numbers,
-      array(
-        select condition_id from {access.coverage()}
-        where coverage.part_id = part.id order by condition_id
-      ) as condition_ids,
-      array(
-        select condition_id from {access.released_parts()} where released_part.part_id = part.id
-        union
-        select condition_id from {access.coverage()} join {access.entries()} using (condition_id)
-        where coverage.part_id = part.id and entry.is_whole order by condition_id
-      ) as released_ids,
+      part.condition_ids, part.released_ids,
       coalesce(hold.state, 'in_store') as status, hold.id as hold_id
     from {access.labels()}
-    join {access.parts()} on part.id = label.part_id
+    join {bindings.by_part()} part on part.id = label.part_id
     join {access.gifts()} on gift.number = part.gift
     left join {access.held_parts()} on held_part.part_id = part.id and held_part.is_active
     left join {access.holds()} on hold.id = held_part.hold_id

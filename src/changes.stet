@@ -8,6 +8,7 @@ import server/http { Created }
 import server/row
 import server/verbs { Verbs }
 import ./access { Curator, Volunteer }
+import ./bindings
 import ./fields { Paging, Wording }
 import ./labels
 import ./numbers { Number }
@@ -189,12 +190,7 @@ fn about(edit tx: Tx, number: Number) -> sql.Rows<access.Entries> {
         from {access.labels()} join {access.parts()} on part.id = label.part_id
         where part.id = any({part_ids}))
       union
-      select entry_id from {access.released_parts()} where part_id = any({part_ids})
-      union
-      select id from {access.entries()} where is_whole and condition_id in (
-        select condition_id from {access.coverage()} where part_id = any({part_ids})
-        except all
-        select condition_id from {access.released_parts()} where part_id = any({part_ids}))
+      select freeing.entry_id from {bindings.releases_of(part_ids)} freeing
       union
       select entry.id from {access.entries()} join {access.conditions()} on condition.id = condition_id
       where condition.gift = {number})

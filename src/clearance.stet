@@ -5,7 +5,7 @@ import sql { Row }
 import time { Date }
 import server/db { Tx }
 import ./access
-import ./conditions
+import ./bindings
 import ./fields
 import ./labels { Link }
 import ./numbers { Number }
@@ -79,21 +79,18 @@ pub fn check_return(edit tx: Tx, back: Set<Int>, out: Set<Int>) -> ClearedReturn
   }
 }
 
+// Returns each unreleased condition that covers any of these parts, with all that it still binds.
 fn restrictions_on(edit tx: Tx, part_ids: [Int]) -> List<Restriction> {
+  not_disposed = access.coverage().where("""
+    not exists (
+      select 1 from {access.held_parts()} join {access.holds()} on hold.id = held_part.hold_id
+      where held_part.part_id = coverage.part_id and hold.state = 'disposed')
+    """)
+
   tx.all<Restriction>("""
-    select condition.id, condition.kind, condition.until, array(
-      select coverage.part_id from {access.coverage()}
-      where coverage.condition_id = condition.id and not exists (
-        select 1 from {access.held_parts()} join {access.holds()} on hold.id = held_part.hold_id
-        where held_part.part_id = coverage.part_id and hold.state = 'disposed')
-      except
-      select part_id from {access.released_parts()} where released_part.condition_id = condition.id
-      order by part_id
-    ) as part_ids
-    from {conditions.unreleased()} condition
-    where condition.id in (
-      select condition_id from {access.coverage()} where part_id = any({part_ids}))
-    order by condition.id
+    select * from {bindings.by_condition(not_disposed)} condition
+    where id in (select condition_id from {access.coverage()} where part_id = any({part_ids}))
+    order by id
     """)
 }
 
@@ -129,14 +126,8 @@ pub data ToConfirm is Json, Row { id: Int, wording: Text }
 // order recorded.
 pub fn find_to_confirm(edit tx: Tx, hold_id: Int, day: Date) -> List<ToConfirm> {
   tx.all<ToConfirm>("""
-    select id, wording from {conditions.unreleased()} condition
-    where kind = 'other' and (until is null or until >= {day}) and id in (
-      select condition_id from {access.coverage()} join {access.held_parts()} using (part_id)
-      where hold_id = {hold_id}
-      except all
-      select condition_id from {access.released_parts()} join {access.held_parts()} using (part_id)
-      where hold_id = {hold_id})
-    order by id
+    select id, wording from {bindings.on_hold(hold_id)}
+    where kind = 'other' and (until is null or until >= {day}) order by id
     """)
 }
 

@@ -8,6 +8,7 @@ import server/http { Created }
 import server/row
 import server/verbs { Verbs }
 import ./access { Volunteer }
+import ./bindings
 import ./fields { Day, Wording }
 import ./labels
 import ./numbers { Number, NumberList }
@@ -34,16 +35,13 @@ pub data Condition is Json, Row {
 fn all_conditions() -> sql.Rows<Condition> {
   """
     select condition.*, exists (
-      select 1 from {access.entries()} where entry.condition_id = condition.id and entry.is_whole
+      select 1 from {bindings.whole_releases()} where entry.condition_id = condition.id
     ) as is_released
     from {access.conditions()}
     """
 }
 
 pub fn find(edit tx: Tx, id: Int) -> Condition? { tx.find<Condition>(all_conditions(), id) }
-
-// Those that aren't wholly released. Each binds the parts that it covers, less any that were freed.
-pub fn unreleased() -> sql.Rows<Condition> { all_conditions().where("not is_released") }
 
 data NewCondition is Json { kind: Kind, wording: Wording, until: Day? = none, covers: NumberList }
 
@@ -102,7 +100,7 @@ pub fn check_until(until: Day?, received_on: Date) {
 // Returns the first of the last days of a gift's conditions, apart from those wholly released.
 pub fn earliest_until(edit tx: Tx, gift: Number) -> Day? {
   tx.one<Day>("""
-    select until from {unreleased()} condition
+    select until from {bindings.unreleased()}
     where gift = {gift} and until is not null order by until limit 1
     """)
 }

@@ -7,7 +7,7 @@
 // - A part loses its gift or a condition, even by a correction. The database never changes those.
 // - Something is corrected off the record. The database refuses a new value unless the latest entry
 //   for it has both that and the old one, and never changes or deletes an entry.
-// - A condition stops binding a part that nobody freed. clearance.stet only leaves out what the
+// - A condition stops binding a part that nobody freed. bindings.stet only leaves out what the
 //   record has released, and the database's checks work that out again for themselves.
 // - Something is released off the record. A release is stored nowhere but in its entry.
 // - More is released than the curator asked for. releases.stet is proved not to record that.

@@ -6,6 +6,7 @@ import server/db { Tx }
 import server/http
 import server/verbs { Verbs }
 import ./access { Curator }
+import ./bindings
 import ./changes
 import ./clearance
 import ./conditions
@@ -44,13 +45,8 @@ fn release_condition(curator: Curator, edit tx: Tx, id: Int, new: Release) -> Sa
   }
 
   named = clearance.select(edit tx, wanted)
-  bound = Set.of(tx.all<Int>("""
-    select part_id from {access.coverage()} where condition_id = {id}
-    except
-    select part_id from {access.released_parts()} where condition_id = {id}
-    """))
-
+  bound = bindings.parts_bound_by(edit tx, id)
   freed = named.filter(part => bound.has(part.id))
-  if condition.is_released or freed.is_empty() { fail changes.unchanged() }
+  if freed.is_empty() { fail changes.unchanged() }
   saved(changes.record_release(curator, edit tx, new.reason, id, :parts(freed)))
 }
