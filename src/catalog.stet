@@ -14,6 +14,7 @@ import ./labels
 import ./numbers { Level, Number }
 import ./patterns
 import ./rules { Status }
+import ./statuses
 
 pub fn add_routes(edit router: http.Router<access.Token>) {
   router.query("GET /numbers/:number", look_up)
@@ -113,19 +114,16 @@ fn read_objects(edit tx: Tx, wanted: Set<Number>) -> List<Object> {
   }
 
   parts = tx.all<PartInObject>("""
-    select label.object, label.number, part.name, part.gift, gift.donor, gift.credit_line,
+    select current.object, current.number, current.status, current.hold_id,
+      part.name, part.gift, part.condition_ids, part.released_ids, gift.donor, gift.credit_line,
       array(
         select former.number from {access.labels()} former
         where former.part_id = part.id and not former.is_current order by former.id
-      ) as former_numbers,
-      part.condition_ids, part.released_ids,
-      coalesce(hold.state, 'in_store') as status, hold.id as hold_id
-    from {access.labels()}
-    join {bindings.by_part()} part on part.id = label.part_id
+      ) as former_numbers
+    from {statuses.of_parts()} current
+    join {bindings.by_part()} part on part.id = current.part_id
     join {access.gifts()} on gift.number = part.gift
-    left join {access.held_parts()} on held_part.part_id = part.id and held_part.is_active
-    left join {access.holds()} on hold.id = held_part.hold_id
-    where label.object = any({wanted}) and label.is_current order by label.id
+    where current.object = any({wanted}) order by current.label_id
     """)
 
   for each in take parts {

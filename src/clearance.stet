@@ -11,6 +11,7 @@ import ./labels { Link }
 import ./numbers { Number }
 import ./replies
 import ./rules { Action, Cleared, ClearedReturn, Part, Refusal, Restriction }
+import ./statuses
 
 // Returns the parts that these numbers name, once each and in order. A part's number names that
 // part, even if it's a former one. A gift's or an object's names what's still in it.
@@ -55,11 +56,8 @@ fn find_named(edit tx: Tx, wanted: [Number]) -> (List<Link>, Map<Int, Part>) {
 
 pub fn load(edit tx: Tx, part_ids: [Int]) -> List<Part> {
   tx.all<Part>("""
-    select label.part_id as id, label.number, coalesce(hold.state, 'in_store') as status
-    from {access.labels()}
-    left join {access.held_parts()} on held_part.part_id = label.part_id and held_part.is_active
-    left join {access.holds()} on hold.id = held_part.hold_id
-    where label.part_id = any({part_ids}) and label.is_current order by label.id
+    select part_id as id, number, status from {statuses.of_parts()} part
+    where part_id = any({part_ids}) order by label_id
     """)
 }
 
@@ -81,14 +79,8 @@ pub fn check_return(edit tx: Tx, back: Set<Int>, out: Set<Int>) -> ClearedReturn
 
 // Returns each unreleased condition that covers any of these parts, with all that it still binds.
 fn restrictions_on(edit tx: Tx, part_ids: [Int]) -> List<Restriction> {
-  not_disposed = access.coverage().where("""
-    not exists (
-      select 1 from {access.held_parts()} join {access.holds()} on hold.id = held_part.hold_id
-      where held_part.part_id = coverage.part_id and hold.state = 'disposed')
-    """)
-
   tx.all<Restriction>("""
-    select * from {bindings.by_condition(not_disposed)} condition
+    select * from {bindings.by_condition(statuses.coverage_unless_disposed())} condition
     where id in (select condition_id from {access.coverage()} where part_id = any({part_ids}))
     order by id
     """)
