@@ -53,7 +53,7 @@ Heading is Json { skip id }
 data Object is Json { number: Number, title: Text, description: Text, parts: List<Part> }
 
 // All that a number leads to.
-pub data Entry is Json {
+pub data Lookup is Json {
   number: Number,
   level: Level,
   is_current: Bool,
@@ -66,7 +66,7 @@ pub data Entry is Json {
 
 data Whereabouts is Row { number: Number, object: Number, gift: Number }
 
-fn find_entry(edit tx: Tx, number: Number) -> Entry? {
+fn find_lookup(edit tx: Tx, number: Number) -> Lookup? {
   level = try numbers.level_of(edit tx, number)
   links = labels.links(edit tx, [number])
   found = tx.all<Whereabouts>("""
@@ -90,7 +90,7 @@ fn find_entry(edit tx: Tx, number: Number) -> Entry? {
     tx.one<Heading>("select * from {access.objects()} where number = {number}")
   }
 
-  Entry {
+  Lookup {
     number,
     level,
     is_current,
@@ -134,13 +134,13 @@ fn read_objects(edit tx: Tx, wanted: Set<Number>) -> List<Object> {
   objects.values()
 }
 
-fn look_up(_: Volunteer, edit tx: Tx, number: Number) -> Entry {
-  error.found(find_entry(edit tx, number))
+fn look_up(_: Volunteer, edit tx: Tx, number: Number) -> Lookup {
+  error.found(find_lookup(edit tx, number))
 }
 
 // The reply to a change that has issued `number`.
-pub fn new_entry<Caller>(_: Caller, edit tx: Tx, number: Number) -> Created<Entry>? {
-  Created(try find_entry(edit tx, number))
+pub fn look_up_issued<Caller>(_: Caller, edit tx: Tx, number: Number) -> Created<Lookup>? {
+  Created(try find_lookup(edit tx, number))
 }
 
 data GiftSearch is http.Query { donor: Name? = none }

@@ -69,7 +69,7 @@ pub fn check_action(edit tx: Tx, action: Action, parts: [Part]) -> Cleared {
   }
 }
 
-// Fails with 409 if bringing `back` those parts today would leave a companion of theirs `out`.
+// Fails with 409 if bringing `back` those parts today would leave a partner of theirs `out`.
 pub fn check_return(edit tx: Tx, back: Set<Int>, out: Set<Int>) -> ClearedReturn {
   restrictions = restrictions_on(edit tx, back.keys())
   rules.clear_return(back, out, restrictions, fields.today()) catch refusal {

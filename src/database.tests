@@ -284,7 +284,7 @@ test "nothing is disposed of until each `other` condition in force on it is conf
   })
 }
 
-test "a held part can't be promised again, freed or regrouped" {
+test "a held part can't be promised again, put back in store or regrouped" {
   with_server(() => {
     pair = add_object(add_gift("Ada"), "Pair", ["cup", "saucer"])
     dispose_of(["{pair}.1"])
@@ -302,7 +302,7 @@ test "a held part can't be promised again, freed or regrouped" {
   })
 }
 
-// Adds an early return to a loan, and has it free these parts.
+// Adds an early return to a loan, and has it bring back these parts.
 fn return_early(loan_id: Int, part_ids: List<Int>, day: Str = "2027-03-01") -> List<Statement> {
   [
     "insert into early_return values (99, {loan_id}, {day}::text::date)",
@@ -310,7 +310,7 @@ fn return_early(loan_id: Int, part_ids: List<Int>, day: Str = "2027-03-01") -> L
   ]
 }
 
-test "an early return frees nothing of another loan, an exhibit or a disposal" {
+test "an early return brings back nothing of another loan, an exhibit or a disposal" {
   with_server(() => {
     box = add_object(add_gift("Ada"), "Box", ["a", "b", "c", "d", "e"])
     _ = (lend(["{box}.1", "{box}.2"]), lend(["{box}.3"]))

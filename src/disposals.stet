@@ -100,6 +100,6 @@ fn withdraw(
 ) -> Saved<Int> {
   requests.check_empty(body, no_fields)
   _ = error.found(tx.find<Disposal>(all_disposals(), id))
-  holds.release(curator, edit tx, id, from: :proposed_for_disposal, to: :withdrawn)
+  holds.bring_back(curator, edit tx, id, from: :proposed_for_disposal, to: :withdrawn)
   saved(id)
 }

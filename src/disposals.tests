@@ -55,7 +55,7 @@ test "a proposal holds its parts until it's withdrawn" {
   })
 }
 
-test "a condition or a companion that turns up after the proposal stops the disposal" {
+test "a condition or a partner that turns up after the proposal stops the disposal" {
   with_server(() => {
     gift = add_gift("Ada")
     _ = add_condition(gift, "keep_together", [gift])
@@ -68,7 +68,7 @@ test "a condition or a companion that turns up after the proposal stops the disp
   })
 }
 
-test "a companion that turns up after the disposal isn't tied to what's gone" {
+test "a partner that turns up after the disposal isn't tied to what's gone" {
   with_server(() => {
     gift = add_gift("Ada")
     _ = add_condition(gift, "keep_together", [gift])

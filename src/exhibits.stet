@@ -61,6 +61,6 @@ fn close(
 ) -> Saved<Int> {
   requests.check_empty(body, no_fields)
   _ = error.found(tx.find<Exhibit>(all_exhibits(), id))
-  holds.release(curator, edit tx, id, from: :on_exhibit, to: :closed)
+  holds.bring_back(curator, edit tx, id, from: :on_exhibit, to: :closed)
   saved(id)
 }

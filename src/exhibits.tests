@@ -6,7 +6,7 @@ import ./scene {
 
 with scenarios, Keys, keys.KeyChecks = scene.fake_keys()
 
-test "one thing on show keeps its companions from being lent, until the exhibit closes" {
+test "one thing on show keeps its partners from being lent, until the exhibit closes" {
   with_server(() => {
     gift = add_gift("Ada")
     (cup, saucer) = (add_object(gift, "Cup"), add_object(gift, "Saucer"))

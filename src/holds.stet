@@ -1,5 +1,5 @@
 // A loan, an exhibit and a disposal each put a hold on their parts. A unique index allows a part
-// only one active hold, and a completed disposal's is never released.
+// only one active hold, and a completed disposal's stays active for good.
 import error
 import format
 import json { Json }
@@ -50,8 +50,8 @@ pub fn place(curator: Curator, edit tx: Tx, cleared: Cleared) -> Int {
 
 data HeldPart is Row { hold_id: Int, part_id: Int, number: Number }
 
-// Frees all that a hold still has. Fails with 409 unless its state is `from`.
-pub fn release(curator: Curator, edit tx: Tx, id: Int, from: State, to: State) {
+// Puts all that a hold still has back in store. Fails with 409 unless its state is `from`.
+pub fn bring_back(curator: Curator, edit tx: Tx, id: Int, from: State, to: State) {
   must_be(edit tx, id, from)
   close(curator, edit tx, id, to, fields.today(), confirmed: [])
   tx.execute("""
@@ -60,16 +60,17 @@ pub fn release(curator: Curator, edit tx: Tx, id: Int, from: State, to: State) {
     """)
 }
 
-// Frees those of a loan's parts that `wanted` names. That ends the loan if it leaves none out.
+// Brings back those of a loan's parts that `wanted` names. That ends the loan if it leaves none
+// out.
 pub fn take_back(curator: Curator, edit tx: Tx, id: Int, wanted: [Number]) {
   // The database can't know what the curator asked for, so these say that no more comes back.
-  claim before release(_, _, hold_id, _, _) {
+  claim before bring_back(_, _, hold_id, _, _) {
     hold_id == id and any clearance.select_lent(_, asked, lent) returned found {
       asked == wanted and found.has_all(lent)
     }
   }
 
-  claim before release_early(_, _, hold_id, cleared) {
+  claim before bring_back_early(_, _, hold_id, cleared) {
     hold_id == id and any clearance.select_lent(_, asked, _) returned found {
       asked == wanted and cleared.part_ids == found
     }
@@ -82,13 +83,13 @@ pub fn take_back(curator: Curator, edit tx: Tx, id: Int, wanted: [Number]) {
 
   back = clearance.select_lent(edit tx, wanted, out)
   if back.has_all(out) {
-    return release(curator, edit tx, id, from: :on_loan, to: :returned)
+    return bring_back(curator, edit tx, id, from: :on_loan, to: :returned)
   }
 
-  release_early(curator, edit tx, id, clearance.check_return(edit tx, back, out))
+  bring_back_early(curator, edit tx, id, clearance.check_return(edit tx, back, out))
 }
 
-fn release_early(curator: Curator, edit tx: Tx, id: Int, cleared: ClearedReturn) {
+fn bring_back_early(curator: Curator, edit tx: Tx, id: Int, cleared: ClearedReturn) {
   return_id = row.required(tx.execute_one<Int>("""
     insert into {access.early_returns_to_record(curator)} (loan_id, made_on)
     values ({id}, {cleared.day}) returning id

@@ -15,9 +15,9 @@ import ./numbers { Number }
 import ./fields { Day, Description, Name, Wording }
 
 pub fn add_routes(edit router: http.Router<access.Token>) {
-  router.change_then("POST /gifts", record_gift, catalog.new_entry<Volunteer>)
-  router.change_then("POST /gifts/:gift/objects", record_object, catalog.new_entry<Volunteer>)
-  router.change_then("POST /objects/:object/parts", record_part, catalog.new_entry<Volunteer>)
+  router.change_then("POST /gifts", record_gift, catalog.look_up_issued<Volunteer>)
+  router.change_then("POST /gifts/:gift/objects", record_object, catalog.look_up_issued<Volunteer>)
+  router.change_then("POST /objects/:object/parts", record_part, catalog.look_up_issued<Volunteer>)
 }
 
 type TermsList = List<Terms> where it.size <= 50, "can have at most 50 conditions"

@@ -103,7 +103,7 @@ fn take_back(
   if asked.numbers is some(wanted) {
     holds.take_back(curator, edit tx, id, wanted)
   } else {
-    holds.release(curator, edit tx, id, from: :on_loan, to: :returned)
+    holds.bring_back(curator, edit tx, id, from: :on_loan, to: :returned)
   }
 
   saved(id)

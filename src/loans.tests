@@ -25,7 +25,7 @@ test "a loan keeps its parts until they're returned, even once it's overdue" {
     expect curator().get("/loans?state=on_loan").int_at("items.size") == 0
     expect lend([teapot]).status() == 201
 
-    // Returning the first loan again doesn't free the second's parts.
+    // Returning the first loan again doesn't bring back the second's parts.
     expect curator().post("/loans/1/return", "").status() == 409
     expect part_at("{teapot}.1").status == "on_loan"
   })

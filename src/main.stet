@@ -21,7 +21,7 @@
 // - A condition is broken, or things that stay together are parted. rules.stet is proved to refuse
 //   that, the claims below say that it's asked first, and the database checks each loan, exhibit,
 //   regrouping, disposal and early return again.
-// - A lent part is in store before its return is recorded. The database only frees a part by a
+// - A lent part is in store before its return is recorded. The database only lets it back by a
 //   return, or by closing its hold. holds.stet is proved to take back no more than was named.
 // - A return touches another hold. A foreign key ties it to the parts of its own loan.
 // - A loan loses a part, or shows it in two returns. Each has one row, which the database keeps,
@@ -74,7 +74,7 @@ claim before labels.move(_, _, cleared, _) inside db.change {
 }
 
 // Part of a loan only comes back as the rules allowed during the same transaction.
-claim before holds.release_early(_, _, _, cleared) inside db.change {
+claim before holds.bring_back_early(_, _, _, cleared) inside db.change {
   any clearance.check_return(_, _, _) returned found { identical(found, cleared) }
 }
 

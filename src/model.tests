@@ -42,14 +42,14 @@ type Step =
   | lend(Picks)
   | exhibit(Picks)
   | propose(Picks)
-  | release(Pick)
+  | end_hold(Pick)
   | take_back(Pick, Picks, Among)
   | complete(Pick, Confirms)
   | split(Picks)
   | form_set(Picks)
   | wait_until(Later)
   | correct(Pick, Word)
-  | lift(Pick, Picks?)  // This releases a condition, and `release` ends a hold.
+  | release(Pick, Picks?)
 
 // Every run is long, since the hard cases take several steps to set up.
 type Steps = [Step; 52]
@@ -82,7 +82,7 @@ data Noted { id: Int, is_release: Bool, about: Text, body: Text }
 data Hold {
   id: Int,
   path: Text,
-  release_by: Text,
+  ends_by: Text,
   took: Map<Int, Text>,  // Each thing's number at the time, by its index.
   returns: List<ShownReturn> = [],
   confirmed: List<Int> = [],
@@ -294,7 +294,7 @@ fn Model.hold(edit self, reply: Reply, numbers: [Text], ban: Wish) {
   chosen = @named(reply, numbers) else return
   if @is_blocked(reply, chosen, "in_store", ban) { return }
 
-  (status, path, release_by) = match ban {
+  (status, path, ends_by) = match ban {
     :no_loan => ("on_loan", "loans", "return")
     :no_exhibit => ("on_exhibit", "exhibits", "close")
     else => ("proposed_for_disposal", "disposals", "withdraw")
@@ -304,7 +304,7 @@ fn Model.hold(edit self, reply: Reply, numbers: [Text], ban: Wish) {
   expect reply.json_at("parts") == json.encode(@numbers_of(chosen))
   expect reply.text_at("opened_on") == date_of(@today)
   took = Map.of(chosen, index => (index, @things[index].number()))
-  @holds.push(Hold { id, path: "/{path}/{id}", release_by, took })
+  @holds.push(Hold { id, path: "/{path}/{id}", ends_by, took })
   for index in chosen {
     @things[index] = Thing { ..@things[index], status, hold: id }
   }
@@ -367,10 +367,10 @@ fn Model.confirmed(self, confirms: Confirms) -> List<Int>? {
   }
 }
 
-// This completes a disposal if there's a `confirms`, and otherwise releases any hold.
+// This completes a disposal if there's a `confirms`, and otherwise ends any hold.
 fn Model.end_hold(edit self, pick: Pick, confirms: Confirms?) {
   completes = confirms is not none
-  holds = @holds.filter(hold => not completes or hold.release_by == "withdraw")
+  holds = @holds.filter(hold => not completes or hold.ends_by == "withdraw")
   if holds.is_empty() { return }
   hold = holds[pick % holds.size]
   held = @matching(thing => thing.is_here() and thing.hold == some(hold.id))
@@ -379,7 +379,7 @@ fn Model.end_hold(edit self, pick: Pick, confirms: Confirms?) {
   reply = if completes {
     scene.post_completion(hold.id, given)
   } else {
-    curator().post("{hold.path}/{hold.release_by}", "")
+    curator().post("{hold.path}/{hold.ends_by}", "")
   }
 
   if held.is_empty() { return expect_conflict(reply, "closed") }
@@ -395,7 +395,7 @@ fn Model.end_hold(edit self, pick: Pick, confirms: Confirms?) {
     if not completes { @things[index].hold = none }
   }
 
-  if hold.release_by == "return" { @note_return(hold.id, held) }
+  if hold.ends_by == "return" { @note_return(hold.id, held) }
   @expect_same_lists(reply, hold.id)
 }
 
@@ -407,7 +407,7 @@ fn Model.note_return(edit self, loan_id: Int, back: [Int]) {
 }
 
 fn Model.take_back(edit self, pick: Pick, picks: Picks, among: Among) {
-  loans = @holds.filter(hold => hold.release_by == "return")
+  loans = @holds.filter(hold => hold.ends_by == "return")
   if loans.is_empty() { return }
   loan = loans[pick % loans.size]
   choices = if among is :its_parts { loan.took.values() } else { copy @issued }
@@ -522,7 +522,7 @@ fn Model.correct(edit self, number: Text, to: Str) {
   expect reply.json_at("changes") == json.encode(changes)
 }
 
-fn Model.lift(edit self, pick: Pick, picks: Picks?) {
+fn Model.release(edit self, pick: Pick, picks: Picks?) {
   if @promises.is_empty() { return }
   at = pick % @promises.size
   promise = copy @promises[at]
@@ -557,23 +557,23 @@ fn Model.apply(edit self, step: Step) {
     :lend(picks) => @hold(scene.lend(@picked(picks)), @picked(picks), :no_loan)
     :exhibit(picks) => @hold(scene.exhibit(@picked(picks)), @picked(picks), :no_exhibit)
     :propose(picks) => @hold(scene.propose(@picked(picks)), @picked(picks), :no_disposal)
-    :release(pick) => @end_hold(pick, confirms: none)
+    :end_hold(pick) => @end_hold(pick, confirms: none)
     :take_back(pick, picks, among) => @take_back(pick, picks, among)
     :complete(pick, confirms) => @end_hold(pick, confirms)
     :split(picks) => @regroup(@picked(picks), is_split: true)
     :form_set(picks) => @regroup(@picked(picks), is_split: false)
     :wait_until(later) => @wait_until(later)
     :correct(pick, word) => @correct(copy @issued[pick % @issued.size], word.text)
-    :lift(pick, picks) => @lift(pick, picks)
+    :release(pick, picks) => @release(pick, picks)
   }
 }
 
 data ShownObject is Json { number: Text, title: Text, parts: List<scene.ShownPart> }
 data ShownCondition is Json { id: Int, kind: Text, until: Text?, is_released: Bool }
 
-// An entry shows the whole of each object that has one of `found`, with all of their conditions.
-fn Model.expect_same_objects(self, entry: Reply, found: [Int]) {
-  objects = json.decode<List<ShownObject>>(entry.json_at("objects"))
+// A lookup shows the whole of each object that has one of `found`, with all of their conditions.
+fn Model.expect_same_objects(self, lookup: Reply, found: [Int]) {
+  objects = json.decode<List<ShownObject>>(lookup.json_at("objects"))
   homes = Set.of(found.map(index => above(@things[index].number())))
   expect objects.map(object => copy object.number) == @issued.filter(number => homes.has(number))
 
@@ -592,7 +592,7 @@ fn Model.expect_same_objects(self, entry: Reply, found: [Int]) {
     ShownCondition { id: promise.id, kind: promise.wish.name, until, is_released }
   })
 
-  expect json.decode<List<ShownCondition>>(entry.json_at("conditions")) == conditions
+  expect json.decode<List<ShownCondition>>(lookup.json_at("conditions")) == conditions
 }
 
 // Returns the ids of the entries that the record keeps for `number`, which leads to `found`.
@@ -614,19 +614,19 @@ fn Model.entries_for(self, number: Str, found: [Int]) -> List<Int> {
 fn Model.expect_same_register(self) {
   for number in @issued {
     found = @matching(thing => thing.answers_to(number)).sorted_by(index => @age(index))
-    entry = look_up(number)
-    expect entry.json_at("leads_to") == json.encode(@numbers_of(found))
+    lookup = look_up(number)
+    expect lookup.json_at("leads_to") == json.encode(@numbers_of(found))
     for (gift, donor) in donors {
       is_theirs = found.any(index => @things[index].gift == gift)
-      expect entry.json_at("gifts").contains("Gift of {donor}") == is_theirs
+      expect lookup.json_at("gifts").contains("Gift of {donor}") == is_theirs
     }
 
     is_current = @things.any(thing => {
       thing.gift == number or thing.number() == number or above(thing.number()) == number
     })
 
-    expect entry.json_at("is_current") == "{is_current}"
-    @expect_same_objects(entry, found)
+    expect lookup.json_at("is_current") == "{is_current}"
+    @expect_same_objects(lookup, found)
     if not @record.is_empty() {
       expect scene.entries_for(number) == @entries_for(number, found)
     }
@@ -751,9 +751,14 @@ test "they agree on each action under each condition, as a pair is freed of it b
   // Part 4 is the pair's other half, and then a third part is found.
   steps.extend([
     :condition(each(Wish.all), pair, :for_good),
-    :lift(0, Picks { first: 4, second: none }),
+    :release(0, Picks { first: 4, second: none }),
   ])
-  steps.extend([:record_part(1, :picked_thing), action, :lift(0, each(none, some(left))), action])
+  steps.extend([
+    :record_part(1, :picked_thing),
+    action,
+    :release(0, each(none, some(left))),
+    action,
+  ])
   run_history(steps)
 }
 
@@ -767,11 +772,11 @@ test "they agree on a return under each condition, and on what's then done with 
     :condition(each(Wish.all), pair, :today),
     :wait_until(:tonight),
     take_left,
-    each(Step.wait_until(:early_tomorrow), :lift(0, none), :lift(0, left)),
+    each(Step.wait_until(:early_tomorrow), :release(0, none), :release(0, left)),
     take_left,
     :split(left),
     each(Step.lend(left), :exhibit(left), :propose(left)),
     :take_back(0, Picks { first: 0, second: none }, :all_numbers),
-    :release(0),
+    :end_hold(0),
   ])
 }

@@ -15,8 +15,8 @@ import ./replies { Saved, saved }
 import ./rules { Cleared }
 
 pub fn add_routes(edit router: http.Router<access.Token>) {
-  router.change_then("POST /objects/:object/split", split, catalog.new_entry<Curator>)
-  router.change_then("POST /sets", form_set, catalog.new_entry<Curator>)
+  router.change_then("POST /objects/:object/split", split, catalog.look_up_issued<Curator>)
+  router.change_then("POST /sets", form_set, catalog.look_up_issued<Curator>)
 }
 
 data NewObject is Json { title: Name, description: Description = "", numbers: NumberList }

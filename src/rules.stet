@@ -5,6 +5,7 @@ import time { Date }
 import ./numbers { Number }
 
 // What a donor asks for. An `other` condition is for people to keep, so it bans nothing here.
+// The parts that a `keep_together` binds are one another's partners.
 pub type Kind = keep_together | no_loan | no_exhibit | no_regrouping | no_disposal | other
 pub Kind is Json
 pub Kind is Row
@@ -139,7 +140,7 @@ pub fn clear_return(
   ClearedReturn { part_ids: copy back, day: today }
 }
 
-// What stays out is in effect a smaller loan, so it has to have all or none of the lent companions.
+// What stays out is in effect a smaller loan, so it has to have all or none of the lent partners.
 fn Restriction.breach_by_return(self, back: Set<Int>, out: Set<Int>, today: Date) -> Breach? {
   if @kind is not :keep_together { return none }
   lent = Restriction { ..self, part_ids: @part_ids.filter(id => out.has(id)) }

@@ -29,7 +29,7 @@ test "a refusal names the parts that would be left behind, for each condition" {
   expect breaches(each(:exhibit, :regroup), [2], overlapping) == []
 }
 
-test "a part that's named twice doesn't stand in for its companion" {
+test "a part that's named twice doesn't stand in for its partner" {
   expect breaches(:lend, [1, 1], [rule(1, :keep_together, [1, 2])]) == [[2]]
 }
 

@@ -110,10 +110,10 @@ pub data ShownPart is Json {
 
 // Returns the part that a part's number leads to.
 pub fn part_at(number: Str) -> ShownPart {
-  entry = look_up(number)
-  expect entry.int_at("leads_to.size") == 1 and entry.int_at("objects.size") == 1
-  parts = json.decode<List<ShownPart>>(entry.json_at("objects.0.parts"))
-  parts.first_where(part => part.number == entry.text_at("leads_to.0")) else panic("not shown")
+  lookup = look_up(number)
+  expect lookup.int_at("leads_to.size") == 1 and lookup.int_at("objects.size") == 1
+  parts = json.decode<List<ShownPart>>(lookup.json_at("objects.0.parts"))
+  parts.first_where(part => part.number == lookup.text_at("leads_to.0")) else panic("not shown")
 }
 
 pub fn condition_ids(number: Str) -> List<Int> { part_at(number).condition_ids }
