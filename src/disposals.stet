@@ -58,9 +58,7 @@ fn find(edit tx: Tx, id: Int) -> WithParts<InFull>? {
 fn show(_: Volunteer, edit tx: Tx, id: Int) -> WithParts<InFull> { error.found(find(edit tx, id)) }
 
 fn list(_: Volunteer, edit tx: Tx, filter: Filter, paging: Paging) -> Page<Disposal> {
-  var rows = all_disposals()
-  if filter.state is some(state) { rows = rows.where("state = {state}") }
-  tx.page<Disposal>(rows, "id", paging.page())
+  holds.list(edit tx, all_disposals(), filter, paging)
 }
 
 data Proposal is Json { reason: Wording, numbers: NumberList }
@@ -86,7 +84,6 @@ fn complete(
   completion: http.Later<Completion>,
 ) -> Saved<Int> {
   confirmed: List<Int> = if body.bytes.is_empty() { [] } else { completion.read().confirmed }
-  _ = error.found(tx.find<Disposal>(all_disposals(), id))
   holds.complete_disposal(curator, edit tx, id, confirmed)
   saved(id)
 }
@@ -99,7 +96,6 @@ fn withdraw(
   no_fields: http.Later<NoFields>,
 ) -> Saved<Int> {
   requests.check_empty(body, no_fields)
-  _ = error.found(tx.find<Disposal>(all_disposals(), id))
-  holds.bring_back(curator, edit tx, id, from: :proposed_for_disposal, to: :withdrawn)
+  holds.bring_back(curator, edit tx, id, :disposal)
   saved(id)
 }

@@ -35,9 +35,7 @@ fn find(edit tx: Tx, id: Int) -> WithParts<Exhibit>? {
 fn show(_: Volunteer, edit tx: Tx, id: Int) -> WithParts<Exhibit> { error.found(find(edit tx, id)) }
 
 fn list(_: Volunteer, edit tx: Tx, filter: Filter, paging: Paging) -> Page<Exhibit> {
-  var rows = all_exhibits()
-  if filter.state is some(state) { rows = rows.where("state = {state}") }
-  tx.page<Exhibit>(rows, "id", paging.page())
+  holds.list(edit tx, all_exhibits(), filter, paging)
 }
 
 data NewExhibit is Json { title: Name, numbers: NumberList }
@@ -60,7 +58,6 @@ fn close(
   no_fields: http.Later<NoFields>,
 ) -> Saved<Int> {
   requests.check_empty(body, no_fields)
-  _ = error.found(tx.find<Exhibit>(all_exhibits(), id))
-  holds.bring_back(curator, edit tx, id, from: :on_exhibit, to: :closed)
+  holds.bring_back(curator, edit tx, id, :exhibit)
   saved(id)
 }

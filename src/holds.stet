@@ -5,12 +5,12 @@ import format
 import json { Json }
 import sql { Row }
 import time { Date }
-import server/db { Tx }
+import server/db { Page, Tx }
 import server/http
 import server/row
 import ./access { Curator }
 import ./clearance
-import ./fields
+import ./fields { Paging }
 import ./numbers { Number }
 import ./rules { Cleared, ClearedReturn }
 
@@ -27,7 +27,33 @@ pub type State =
 pub State is Json
 pub State is Row
 
+// What a hold is for, with its state while it's open and once its parts are back in store.
+pub table Purpose | open: State            | brought_back: State {
+  loan            | :on_loan               | :returned
+  exhibit         | :on_exhibit            | :closed
+  disposal        | :proposed_for_disposal | :withdrawn
+}
+
+fn State.purpose(self) -> Purpose {
+  match self {
+    :on_loan | :returned => :loan
+    :on_exhibit | :closed => :exhibit
+    :proposed_for_disposal | :withdrawn | :disposed => :disposal
+  }
+}
+
 pub data Filter is http.Query { state: State? = none }
+
+// Returns a page of the loans, exhibits or disposals in `rows`, oldest first.
+pub fn list<R: Row + sql.Named + Owned>(
+  edit tx: Tx,
+  take rows: sql.Rows<R>,
+  filter: Filter,
+  paging: Paging,
+) -> Page<R> {
+  if filter.state is some(state) { rows = rows.where("state = {state}") }
+  tx.page<R>(rows, "id", paging.page())
+}
 
 // Returns the new hold's id, which is also that of its loan, exhibit or disposal.
 pub fn place(curator: Curator, edit tx: Tx, cleared: Cleared) -> Int {
@@ -50,10 +76,10 @@ pub fn place(curator: Curator, edit tx: Tx, cleared: Cleared) -> Int {
 
 data HeldPart is Row { hold_id: Int, part_id: Int, number: Number }
 
-// Puts all that a hold still has back in store. Fails with 409 unless its state is `from`.
-pub fn bring_back(curator: Curator, edit tx: Tx, id: Int, from: State, to: State) {
-  must_be(edit tx, id, from)
-  close(curator, edit tx, id, to, fields.today(), confirmed: [])
+// Puts all that a hold still has back in store.
+pub fn bring_back(curator: Curator, edit tx: Tx, id: Int, purpose: Purpose) {
+  must_be_open(edit tx, id, purpose)
+  close(curator, edit tx, id, purpose.brought_back, fields.today(), confirmed: [])
   tx.execute("""
     update {access.held_parts_to_manage(curator)} set is_active = false
     where hold_id = {id} and is_active
@@ -64,7 +90,7 @@ pub fn bring_back(curator: Curator, edit tx: Tx, id: Int, from: State, to: State
 // out.
 pub fn take_back(curator: Curator, edit tx: Tx, id: Int, wanted: [Number]) {
   // The database can't know what the curator asked for, so these say that no more comes back.
-  claim before bring_back(_, _, hold_id, _, _) {
+  claim before bring_back(_, _, hold_id, _) {
     hold_id == id and any clearance.select_lent(_, asked, lent) returned found {
       asked == wanted and found.has_all(lent)
     }
@@ -76,15 +102,13 @@ pub fn take_back(curator: Curator, edit tx: Tx, id: Int, wanted: [Number]) {
     }
   }
 
-  must_be(edit tx, id, :on_loan)
+  must_be_open(edit tx, id, :loan)
   out = Set.of(
     tx.all<Int>("select part_id from {access.held_parts()} where hold_id = {id} and is_active")
   )
 
   back = clearance.select_lent(edit tx, wanted, out)
-  if back.has_all(out) {
-    return bring_back(curator, edit tx, id, from: :on_loan, to: :returned)
-  }
+  if back.has_all(out) { return bring_back(curator, edit tx, id, :loan) }
 
   bring_back_early(curator, edit tx, id, clearance.check_return(edit tx, back, out))
 }
@@ -103,7 +127,7 @@ fn bring_back_early(curator: Curator, edit tx: Tx, id: Int, cleared: ClearedRetu
 
 // This asks the rules again, since a condition or a part may have been recorded after the proposal.
 pub fn complete_disposal(curator: Curator, edit tx: Tx, id: Int, confirmed: [Int]) {
-  must_be(edit tx, id, :proposed_for_disposal)
+  must_be_open(edit tx, id, :disposal)
   part_ids = tx.all<Int>("select part_id from {access.held_parts()} where hold_id = {id}")
   parts = clearance.load(edit tx, part_ids)
   cleared = clearance.check_action(edit tx, :complete_disposal, parts)
@@ -111,10 +135,12 @@ pub fn complete_disposal(curator: Curator, edit tx: Tx, id: Int, confirmed: [Int
   close(curator, edit tx, id, :disposed, cleared.day, needed)
 }
 
-fn must_be(edit tx: Tx, id: Int, state: State) {
-  if tx.one<State>("select state from {access.holds()} where id = {id}") != some(state) {
-    fail error.conflict("it's already closed", code: "closed")
-  }
+// Loans, exhibits and disposals share their ids, so a route for one may be sent the id of another.
+// That gets 404, as an id that was never given out does. One that has ended gets 409.
+fn must_be_open(edit tx: Tx, id: Int, purpose: Purpose) {
+  state = error.found(tx.one<State>("select state from {access.holds()} where id = {id}"))
+  if state.purpose() != purpose { fail error.not_found() }
+  if state != purpose.open { fail error.conflict("it's already closed", code: "closed") }
 }
 
 fn close(curator: Curator, edit tx: Tx, id: Int, state: State, day: Date, confirmed: [Int]) {

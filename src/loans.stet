@@ -63,9 +63,7 @@ fn find(edit tx: Tx, id: Int) -> WithParts<InFull>? {
 fn show(_: Volunteer, edit tx: Tx, id: Int) -> WithParts<InFull> { error.found(find(edit tx, id)) }
 
 fn list(_: Volunteer, edit tx: Tx, filter: Filter, paging: Paging) -> Page<Loan> {
-  var rows = all_loans()
-  if filter.state is some(state) { rows = rows.where("state = {state}") }
-  tx.page<Loan>(rows, "id", paging.page())
+  holds.list(edit tx, all_loans(), filter, paging)
 }
 
 data NewLoan is Json { borrower: Name, due_on: Day, numbers: NumberList }
@@ -99,11 +97,10 @@ fn take_back(
   returning: http.Later<Returning>,
 ) -> Saved<Int> {
   asked = if body.bytes.is_empty() { Returning {} } else { returning.read() }
-  _ = error.found(tx.find<Loan>(all_loans(), id))
   if asked.numbers is some(wanted) {
     holds.take_back(curator, edit tx, id, wanted)
   } else {
-    holds.bring_back(curator, edit tx, id, from: :on_loan, to: :returned)
+    holds.bring_back(curator, edit tx, id, :loan)
   }
 
   saved(id)
