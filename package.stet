@@ -34,4 +34,7 @@ limits src/main.stet
   // The rules only know what they're told, so one module loads the conditions and asks them.
   only src/clearance may use src/rules.clear, src/rules.clear_return
 
+  // Only the input for an optional body reads a request by hand.
+  only src/requests may use http.Request.any_sent
+
   nobody may use db.unchecked

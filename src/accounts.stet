@@ -8,7 +8,7 @@ import server/row
 import server/verbs { Verbs }
 import ./access { Admin, Curator, Role }
 import ./fields { Name, Paging }
-import ./requests { NoFields }
+import ./requests { NoFields, OptionalBody }
 
 pub fn add_routes(edit router: http.Router<access.Token>) {
   router.query("GET /accounts", list)
@@ -40,11 +40,10 @@ fn replace_token(
   curator: Curator,
   edit tx: Tx,
   id: Int,
-  body: http.Body,
-  no_fields: http.Later<NoFields>,
+  body: OptionalBody<NoFields>,
 ) -> http.Response {
   account = access.account_to_reissue(curator, id)
-  requests.check_empty(body, no_fields)
+  _ = body.fields()
   token = auth.new_token()
   tx.must_change("update {account} set token_hash = {token.hash} where id = {id}")
   http.json_with_token(201, "token", token)

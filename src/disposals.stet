@@ -14,7 +14,7 @@ import ./fields { Paging, Wording }
 import ./holds { Filter, State, WithParts }
 import ./numbers { NumberList }
 import ./replies { Saved, saved }
-import ./requests { NoFields }
+import ./requests { NoFields, OptionalBody }
 
 pub fn add_routes(edit router: http.Router<access.Token>) {
   router.query("GET /disposals", list)
@@ -75,27 +75,13 @@ fn open_proposal(curator: Curator, edit tx: Tx, new: Proposal) -> Saved<Int> {
 
 data Completion is Json { confirmed: List<Int> = [] }
 
-// The body may be left out.
-fn complete(
-  curator: Curator,
-  edit tx: Tx,
-  id: Int,
-  body: http.Body,
-  completion: http.Later<Completion>,
-) -> Saved<Int> {
-  confirmed: List<Int> = if body.bytes.is_empty() { [] } else { completion.read().confirmed }
-  holds.complete_disposal(curator, edit tx, id, confirmed)
+fn complete(curator: Curator, edit tx: Tx, id: Int, body: OptionalBody<Completion>) -> Saved<Int> {
+  holds.complete_disposal(curator, edit tx, id, body.fields().confirmed)
   saved(id)
 }
 
-fn withdraw(
-  curator: Curator,
-  edit tx: Tx,
-  id: Int,
-  body: http.Body,
-  no_fields: http.Later<NoFields>,
-) -> Saved<Int> {
-  requests.check_empty(body, no_fields)
+fn withdraw(curator: Curator, edit tx: Tx, id: Int, body: OptionalBody<NoFields>) -> Saved<Int> {
+  _ = body.fields()
   holds.bring_back(curator, edit tx, id, :disposal)
   saved(id)
 }

@@ -12,7 +12,7 @@ import ./fields { Name, Paging }
 import ./holds { Filter, State, WithParts }
 import ./numbers { NumberList }
 import ./replies { Saved, saved }
-import ./requests { NoFields }
+import ./requests { NoFields, OptionalBody }
 
 pub fn add_routes(edit router: http.Router<access.Token>) {
   router.query("GET /exhibits", list)
@@ -50,14 +50,8 @@ fn open_exhibit(curator: Curator, edit tx: Tx, new: NewExhibit) -> Saved<Int> {
   saved(id)
 }
 
-fn close(
-  curator: Curator,
-  edit tx: Tx,
-  id: Int,
-  body: http.Body,
-  no_fields: http.Later<NoFields>,
-) -> Saved<Int> {
-  requests.check_empty(body, no_fields)
+fn close(curator: Curator, edit tx: Tx, id: Int, body: OptionalBody<NoFields>) -> Saved<Int> {
+  _ = body.fields()
   holds.bring_back(curator, edit tx, id, :exhibit)
   saved(id)
 }

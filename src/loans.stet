@@ -13,6 +13,7 @@ import ./fields { Day, Name, Paging }
 import ./holds { Filter, State, WithParts }
 import ./numbers { Number, NumberList }
 import ./replies { Saved, saved }
+import ./requests { OptionalBody }
 
 pub fn add_routes(edit router: http.Router<access.Token>) {
   router.query("GET /loans", list)
@@ -88,16 +89,8 @@ data Returning { numbers: NumberList? = none }
 // A return can't be undone, so a null isn't taken to ask for everything.
 Returning is Json { null_is_none = false }
 
-// The body may be left out.
-fn take_back(
-  curator: Curator,
-  edit tx: Tx,
-  id: Int,
-  body: http.Body,
-  returning: http.Later<Returning>,
-) -> Saved<Int> {
-  asked = if body.bytes.is_empty() { Returning {} } else { returning.read() }
-  if asked.numbers is some(wanted) {
+fn take_back(curator: Curator, edit tx: Tx, id: Int, body: OptionalBody<Returning>) -> Saved<Int> {
+  if body.fields().numbers is some(wanted) {
     holds.take_back(curator, edit tx, id, wanted)
   } else {
     holds.bring_back(curator, edit tx, id, :loan)

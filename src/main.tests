@@ -142,7 +142,8 @@ test "a volunteer records and reads, only a curator does more, and a stranger se
   })
 }
 
-// Sends each route a request that works, for the search to vary.
+// Sends each route a request that works, for the search to vary. The search can't see the fields of
+// an optional body, so this has to send each of those.
 fn set_up_curator(name: Str) -> Customer {
   (gift, other) = (add_gift(name), add_gift(name))
   (box, doll) = (add_object(gift, name, ["a", "b", "c", "d"]), add_object(other, name))
@@ -154,6 +155,8 @@ fn set_up_curator(name: Str) -> Customer {
   _ = curator().post("/exhibits/{scene.exhibit([box]).int_at("id")}/close", "")
   _ = curator().post("/disposals/{scene.propose([box, gift]).int_at("id")}/withdraw", "")
   scene.dispose_of(["{box}.4"])
+  worded = scene.add_condition(gift, "other", ["{box}.5"])
+  _ = scene.post_completion(scene.propose(["{box}.5"]).int_at("id"), [worded])
   _ = scene.correct(gift, [("credit_line", "Anonymous gift"), ("received_on", "2027-01-15")])
   _ = (scene.correct(doll, [("title", "Doll")]), scene.correct("{box}.2", [("name", "lid")]))
   _ = scene.release(scene.add_condition(other, "no_loan", [other]), [other])
@@ -249,6 +252,7 @@ test "a stranger can't tell that a gift was given, or by whom" {
     _ = worlds.secretly(curator(), outsiders, () => curator().post("/gifts", gift_body("Ada")))
     for outsider in outsiders {
       _ = outsider.post("/sets", scene.regrouping_body(["2027.1"]))
+      _ = outsider.post("/disposals/1/complete", `{"confirmed":[1]}`)
     }
 
     worlds.also_get(["/numbers/2027.1", "/gifts?donor=Ada", "/changes?number=2027.1"])
