@@ -1,96 +1,12 @@
-// Who may do what.
-import tasks
+// Who may do what. accounts.tests has the tests of accounts and tokens.
 import server/access_test { Customer }
 import server/request_search
-import server/scenarios { anonymous, start, wait }
+import server/scenarios { anonymous }
 import server/test_db
 import server/two_worlds
 import ./scene { add_account, add_gift, add_object, curator, gift_body, with_server }
-import ./writes
 
 with scenarios, Keys, KeyChecks = scene.fake_keys()
-
-test "only a curator hands out tokens, and a new token ends the last one" {
-  with_server(() => {
-    val = add_account("val", "volunteer")
-    expect val.post("/gifts", gift_body("Ada")).status() == 201
-    expect anonymous().post("/gifts", gift_body("Ada")).status() == 401
-    expect val.post("/accounts/2/token", "").status() == 403
-    expect curator().post("/accounts/2/token", "").status() == 201
-    expect val.post("/gifts", gift_body("Ada")).status() == 401
-  })
-}
-
-test "only a curator lists the accounts, oldest first and without their tokens" {
-  with_server(() => {
-    vi = add_account("Vi", "volunteer")
-    _ = scene.new_token("first", account_id: 1)  // A row that has been updated keeps its place.
-    admin_row = `{"id":1,"name":"admin","role":"curator"}`
-    vi_row = `{"id":2,"name":"Vi","role":"volunteer"}`
-    expect curator().get("/accounts").json_at("items") == "[{admin_row},{vi_row}]"
-
-    first = curator().get("/accounts?limit=1")
-    expect first.json_at("items") == "[{admin_row}]"
-    rest = curator().get("/accounts?limit=1&after={first.text_at("next")}")
-    expect rest.json_at("items") == "[{vi_row}]"
-    expect vi.get("/accounts").status() == 403 and anonymous().get("/accounts").status() == 401
-  })
-}
-
-test "a curator can't take an account back with a request that began before the token ended" {
-  with_server(() => {
-    cy = add_account("cy", "curator")
-    replies = tasks.map_index(2, index => {
-      if index == 0 {
-        return cy.with_slow_body(1s).post("/accounts/2/token", "\{}")
-      }
-
-      wait(200ms)
-      curator().post("/accounts/2/token", "")
-    })
-
-    expect replies.map(reply => reply.status()) == [401, 201]
-    successor = scene.with_token("successor", replies[1].text_at("token"))
-    expect successor.get("/gifts").status() == 200
-  })
-}
-
-test "a write that's still arriving is only saved if its token hasn't ended" {
-  set_time_limit(5m)
-  with_server(() => {
-    writes.set_up()
-    (path, body) = writes.all[each(0..writes.all.size)]
-    sender_id = if path.starts_with("/accounts") { 1 } else { 2 }
-    sender = scene.new_token("sender", sender_id)
-    before = writes.snapshot(sender_id)
-    has_ended = each(false, true)
-    (reply, _) = tasks.all(
-      () => sender.with_slow_body(1s).post(path, body),
-      () => {
-        wait(200ms)
-        if has_ended { _ = scene.new_token("successor", sender_id) }
-      },
-    )
-
-    expect (writes.snapshot(sender_id) == before) == has_ended
-    expect if has_ended { reply.status() == 401 } else { reply.status() is 200 | 201 }
-  })
-}
-
-test "ADMIN_TOKEN outlasts a new token for its account, and ends when the setting changes" {
-  with_server(() => {
-    first = scene.new_token("first", account_id: 1)
-    second = scene.new_token("second", account_id: 1)
-    expect [curator(), first, second].map(client => client.get("/gifts").status())
-      == [200, 401, 200]
-
-    Keys.put("ADMIN_TOKEN", "another token for the admin".bytes)
-    start([])
-    admin = scene.with_token("new admin", "another token for the admin")
-    expect [curator(), admin, second].map(client => client.get("/gifts").status())
-      == [401, 200, 200]
-  })
-}
 
 const curators_writes = [
   "/accounts",
