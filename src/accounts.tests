@@ -6,7 +6,7 @@ import server/test_db
 import ./database
 import ./main as program
 import ./scene { curator, gift_body, new_token, with_server, with_token }
-import ./writes
+import ./writes { Write }
 
 with scenarios, Keys, keys.KeyChecks = scene.fake_keys()
 
@@ -83,7 +83,7 @@ test "a write that's still arriving is only saved if its token hasn't ended" {
   set_time_limit(5m)
   with_server(() => {
     writes.set_up()
-    (path, body) = writes.all[each(0..writes.all.size)]
+    Write { path, body, .. } = writes.all[each(0..writes.all.size)]
     sender_id = if path.starts_with("/accounts") { 1 } else { 2 }
     sender = new_token("sender", sender_id)
     before = writes.snapshot(sender_id)

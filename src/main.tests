@@ -5,23 +5,41 @@ import server/scenarios { anonymous }
 import server/test_db
 import server/two_worlds
 import ./scene { add_account, add_gift, add_object, curator, gift_body, with_server }
+import ./writes { Write }
 
 with scenarios, Keys, KeyChecks = scene.fake_keys()
 
-const curators_writes = [
-  "/accounts",
-  "/objects/2027.1.1/split",
-  "/sets",
-  "/loans",
-  "/loans/1/return",
-  "/exhibits",
-  "/exhibits/2/close",
-  "/disposals",
-  "/disposals/3/complete",
-  "/disposals/3/withdraw",
-  "/numbers/2027.1/corrections",
-  "/conditions/1/release",
+// These routes take other bodies than the ones in `writes.all`.
+const other_bodies: List<Write> = [
+  writes.post(:curator, 200, "/loans/1/return", `{"numbers":["2027.1.1.1"]}`),
+  writes.post(:curator, 200, "/loans/1/return", ""),
+  writes.post(:curator, 200, "/disposals/3/complete", ""),
+  writes.post(:curator, 200, "/disposals/3/withdraw", ""),
 ]
+
+// The search of all routes, below, can't compare the rows around a write that only works once.
+test "each write works for the rank that it needs, and changes nothing for anyone lower" {
+  set_time_limit(5m)
+  with_server(() => {
+    writes.set_up()
+    by_rank = [add_account("val", "volunteer"), add_account("di", "curator"), curator()]
+    tried = writes.all + other_bodies
+    write = tried[each(0..tried.size)]
+    (before, loan) = (writes.snapshot(sender_id: 1), curator().get("/loans/1"))
+    for body in [copy write.body, ""] {
+      expect anonymous().post(write.path, body).status() == 401
+      for lower in by_rank[..Int(write.needs)] {
+        expect lower.post(write.path, body).status() == 403
+      }
+    }
+
+    expect writes.snapshot(sender_id: 1) == before and curator().get("/loans/1").body == loan.body
+    expect curator().get("/changes").json_at("items") == "[]"
+
+    expect by_rank[Int(write.needs)].post(write.path, write.body).status() == write.status
+    expect writes.snapshot(sender_id: 1) != before
+  })
+}
 
 const reads = [
   "/numbers/2027.1",
@@ -37,23 +55,19 @@ const reads = [
   "/changes?number=2027.1",
 ]
 
-test "a volunteer records and reads, only a curator does more, and a stranger sees nothing" {
+test "a volunteer reads all but the accounts, and a stranger sees nothing" {
   with_server(() => {
+    writes.set_up()
     val = add_account("val", "volunteer")
-    for (path, body) in [
-      ("/gifts", gift_body("Ada")),
-      ("/gifts/2027.1/objects", `{"title":"Box","parts":["a","b","c"]}`),
-      ("/objects/2027.1.1/parts", `{"name":"d"}`),
-      ("/gifts/2027.1/conditions", `{"kind":"other","wording":"Dust it","covers":["2027.1"]}`),
-    ] {
-      expect anonymous().post(path, body).status() == 401
-      expect val.post(path, body).status() == 201
-    }
-
-    _ = (scene.lend(["2027.1.1.1"]), scene.exhibit(["2027.1.1.2"]), scene.propose(["2027.1.1.3"]))
-    for path in curators_writes { expect val.post(path, "").status() == 403 }
     for path in reads {
       expect val.get(path).status() == 200 and anonymous().get(path).status() == 401
+    }
+
+    // The list leaves out no other route.
+    for (method, pattern) in scenarios.served_routes() {
+      if method == "GET" and not reads.any(path => writes.fits(path, pattern)) {
+        expect pattern == "/accounts" or pattern == "/healthz"
+      }
     }
   })
 }
@@ -111,54 +125,6 @@ fn set_up_roles(name: Str) -> Customer {
 test "by no route does a volunteer do a curator's job, a curator admin's, or a forged token sign in" {
   set_time_limit(5m)
   access_test.run(with_server, set_up_roles, [:shared("/*")], read_rows: test_db.rows)
-}
-
-// The test above can't compare the rows around these, since each only works once.
-test "a volunteer's split, completion or withdrawal changes nothing" {
-  with_server(() => {
-    val = add_account("val", "volunteer")
-    box = add_object(add_gift("Ada"), "Box", ["a", "b"])
-    _ = scene.propose(["{box}.1"])
-    path = each("/objects/2027.1.1/split", "/disposals/1/complete", "/disposals/1/withdraw")
-    body: Text = if path.ends_with("split") { scene.regrouping_body(["{box}.2"]) } else { "" }
-    before = scene.look_up(box).body
-    expect val.post(path, body).status() == 403 and scene.look_up(box).body == before
-
-    // A curator who isn't the admin can send the same request.
-    status = add_account("cy", "curator").post(path, body).status()
-    expect status == if path.ends_with("split") { 201 } else { 200 }
-    expect scene.look_up(box).body != before
-  })
-}
-
-test "a volunteer's return changes nothing" {
-  with_server(() => {
-    box = add_object(add_gift("Ada"), "Box", ["a", "b"])
-    lent = scene.lend([box])
-    numbers: List<Text>? = each(none, some(["{box}.1"]))
-    expect scene.post_return(1, numbers, by: add_account("val", "volunteer")).status() == 403
-    expect curator().get("/loans/1").body == lent.body
-    expect scene.post_return(1, numbers, by: add_account("cy", "curator")).status() == 200
-  })
-}
-
-test "a volunteer's correction, release or proposal changes nothing" {
-  with_server(() => {
-    val = add_account("val", "volunteer")
-    gift = add_gift("Ada")
-    _ = scene.add_condition(gift, "no_loan", [add_object(gift, "Cup")])
-    (path, body) = each(
-      ("/numbers/2027.1/corrections", `{"reason":"A slip","donor":"Val"}`),
-      ("/conditions/1/release", `{"reason":"Lifted"}`),
-      ("/disposals", `{"reason":"Moth","numbers":["2027.1"]}`),
-    )
-
-    before = scene.look_up(gift).body
-    expect val.post(path, body).status() == 403 and scene.look_up(gift).body == before
-    expect val.get("/changes").json_at("items") == "[]"
-    expect add_account("cy", "curator").post(path, body).status() == 201
-    expect scene.look_up(gift).body != before
-  })
 }
 
 test "a stranger can't tell that a gift was given, or by whom" {

@@ -4,7 +4,7 @@ import server/scenarios { anonymous }
 import ./scene {
   add_account, add_condition, add_gift, add_object, curator, gift_body, refusal, with_server,
 }
-import ./writes
+import ./writes { Write }
 
 with scenarios, Keys, keys.KeyChecks = scene.fake_keys()
 
@@ -53,7 +53,7 @@ test "no write goes ahead with a query parameter" {
   with_server(() => {
     writes.set_up()
     before = writes.snapshot(sender_id: 1)
-    for (path, body) in writes.all {
+    for Write { path, body, .. } in writes.all {
       expect refusal(curator().post("{path}?{query}", body)) == "400 unknown_name"
     }
 
@@ -91,7 +91,7 @@ test "no write goes ahead with a field that it doesn't know, or a body that isn'
   with_server(() => {
     writes.set_up()
     before = writes.snapshot(sender_id: 1)
-    (path, body) = writes.all[each(0..writes.all.size)]
+    Write { path, body, .. } = writes.all[each(0..writes.all.size)]
     opening: Text = if body == `{}` { `{` } else { "{body.trim_suffix(`}`)}," }
     for value in [`["2027.1.1.2"]`, "null"] {
       expect refusal(curator().post(path, "{opening}\"only\":{value}}")) == "400 unknown_name"
