@@ -667,23 +667,54 @@ test "the server agrees with a plain model" (steps: Steps) {
   run_history(steps)
 }
 
+// ## Scripted histories
+// They take the same steps, and name what they pick. `run_history` has already recorded a pair for
+// Ada, one for Ben and another for Ada, each with a left half and a right.
+
+// The numbers, by the order in which they're issued.
+table Known   | pick: Pick {
+  adas_gift   | 0
+  pair        | 2  // Ada's first.
+  left        | 3
+  right       | 4
+  bens_pair   | 5
+  bens_left   | 6
+  second_left | 9   // Of Ada's second pair.
+  lid         | 11  // These two are the first that a history issues.
+  knob        | 12
+}
+
+// The things, by the order in which they're recorded.
+table KnownThing | pick: Pick {
+  left           | 0
+  right          | 1
+  lid            | 6
+}
+
+const first_hold: Pick = 0
+const first_condition: Pick = 0
+const newest_condition: Pick = 0  // `all_but` counts back from that.
+
+fn just(known: Known) -> Picks { Picks { first: known.pick, second: none } }
+fn both(one: Known, other: Known) -> Picks { Picks { first: one.pick, second: other.pick } }
+fn find_part_beside(thing: KnownThing, hint: Hint) -> Step { :record_part(thing.pick, hint) }
+
 // A generated history only sometimes has the right action on the right day.
 test "they agree on each action under each condition, on its last day and the next" {
   set_time_limit(5m)
-  (pair, left) = (Picks { first: 2, second: none }, Picks { first: 3, second: none })
   actions: List<Step> = [
-    :lend(left),
-    :exhibit(left),
-    :propose(left),
-    :complete(0, :nothing),
-    :complete(0, :everything),
-    :split(left),
-    :form_set(Picks { first: 3, second: 5 }),
+    :lend(just(:left)),
+    :exhibit(just(:left)),
+    :propose(just(:left)),
+    :complete(first_hold, :nothing),
+    :complete(first_hold, :everything),
+    :split(just(:left)),
+    :form_set(both(:left, :bens_pair)),
   ]
 
   action = actions[each(0..actions.size)]
-  var steps: List<Step> = if action is :complete(_, _) { [:propose(left)] } else { [] }
-  steps.push(:condition(each(Wish.all), pair, :today))
+  var steps: List<Step> = if action is :complete(_, _) { [:propose(just(:left))] } else { [] }
+  steps.push(:condition(each(Wish.all), just(:pair), :today))
   steps.extend([:wait_until(:tonight), action, :wait_until(:early_tomorrow), action])
   run_history(steps)
 }
@@ -691,92 +722,89 @@ test "they agree on each action under each condition, on its last day and the ne
 // Nor does it often add a part just after a condition has made an object's parts differ.
 test "they agree on a part that's found beside one with a condition, however they came together" {
   set_time_limit(5m)
-  covered = Picks { first: each(3, 4), second: none }
+  covered = just(each(:left, :right))
   var steps: List<Step> = [:condition(each(Wish.all), covered, each(:for_good, :yesterday))]
-
-  // The first pair's left half may join a half of Ada's other pair.
-  if each(false, true) { steps.push(:form_set(Picks { first: 3, second: 9 })) }
-  steps.extend([:record_part(0, :unsaid), :record_part(0, :picked_thing)])
+  if each(false, true) { steps.push(:form_set(both(:left, :second_left))) }
+  steps.extend([find_part_beside(:left, :unsaid), find_part_beside(:left, :picked_thing)])
   run_history(steps)
 }
 
 test "they agree on a later condition for a chain of found parts, whatever has become of its middle" {
   set_time_limit(5m)
-
-  // Number 11 belongs with the first pair's left half, which is 3, and 12 belongs with 11.
-  middle = Picks { first: 11, second: none }
   fates: List<List<Step>> = [
-    [:lend(middle)],
-    [:exhibit(middle)],
-    [:propose(middle)],
-    [:propose(middle), :complete(0, :nothing)],
-    [:form_set(Picks { first: 11, second: 6 })],
+    [:lend(just(:lid))],
+    [:exhibit(just(:lid))],
+    [:propose(just(:lid))],
+    [:propose(just(:lid)), :complete(first_hold, :nothing)],
+    [:form_set(both(:lid, :bens_left))],
   ]
 
-  var steps: List<Step> = [:record_part(0, :picked_thing), :record_part(6, :picked_thing)]
+  // The lid belongs with the left half, and the knob with the lid.
+  var steps: List<Step> = [
+    find_part_beside(:left, :picked_thing),
+    find_part_beside(:lid, :picked_thing),
+  ]
   steps.extend(fates[each(0..fates.size)])
-  steps.push(:condition(:no_disposal, Picks { first: each(3, 11, 12), second: none }, :for_good))
-  steps.extend([:complete(0, :nothing), :propose(Picks { first: 12, second: none })])
+  steps.push(:condition(:no_disposal, just(each(:left, :lid, :knob)), :for_good))
+  steps.extend([:complete(first_hold, :nothing), :propose(just(:knob))])
   run_history(steps)
 }
 
 test "they agree on what's to be confirmed, whichever of a disposal's parts a condition is on" {
   set_time_limit(5m)
-
-  // Part 3 is Ada's and part 6 is Ben's. Part 4 stays, and number 0 is Ada's whole gift.
   run_history([
-    :condition(:other, Picks { first: each(0, 3, 4), second: none }, :for_good),
-    :propose(Picks { first: 6, second: 3 }),
-    :condition(:other, Picks { first: 6, second: none }, each(:yesterday, :today)),
-    :complete(0, :nothing),
-    :complete(0, :all_but(0)),
-    :complete(0, :everything),
+    :condition(:other, just(each(:adas_gift, :left, :right)), :for_good),
+    :propose(both(:bens_left, :left)),
+    :condition(:other, just(:bens_left), each(:yesterday, :today)),
+    :complete(first_hold, :nothing),
+    :complete(first_hold, :all_but(newest_condition)),
+    :complete(first_hold, :everything),
   ])
 }
 
 // Nor does it often release just the condition that's in an action's way.
 test "they agree on each action under each condition, as a pair is freed of it bit by bit" {
   set_time_limit(5m)
-  (pair, left) = (Picks { first: 2, second: none }, Picks { first: 3, second: none })
   actions: List<Step> = [
-    :lend(left),
-    :exhibit(left),
-    :propose(left),
-    :complete(0, :nothing),
-    :split(left),
+    :lend(just(:left)),
+    :exhibit(just(:left)),
+    :propose(just(:left)),
+    :complete(first_hold, :nothing),
+    :split(just(:left)),
   ]
-  action = actions[each(0..actions.size)]
-  var steps: List<Step> = if action is :complete(_, _) { [:propose(left)] } else { [] }
 
-  // Part 4 is the pair's other half, and then a third part is found.
+  action = actions[each(0..actions.size)]
+  var steps: List<Step> = if action is :complete(_, _) { [:propose(just(:left))] } else { [] }
   steps.extend([
-    :condition(each(Wish.all), pair, :for_good),
-    :release(0, Picks { first: 4, second: none }),
-  ])
-  steps.extend([
-    :record_part(1, :picked_thing),
+    :condition(each(Wish.all), just(:pair), :for_good),
+    :release(first_condition, just(:right)),
+    find_part_beside(:right, :picked_thing),
     action,
-    :release(0, each(none, some(left))),
+    :release(first_condition, each(none, some(just(:left)))),
     action,
   ])
+
   run_history(steps)
 }
 
 // Nor does it often take back part of a loan while a condition is on it.
 test "they agree on a return under each condition, and on what's then done with what came back" {
   set_time_limit(5m)
-  (pair, left) = (Picks { first: 2, second: none }, Picks { first: 3, second: none })
-  take_left = Step.take_back(0, left, :all_numbers)
+  take_left = Step.take_back(first_hold, just(:left), :all_numbers)
   run_history([
-    :lend(Picks { first: 5, second: 0 }),
-    :condition(each(Wish.all), pair, :today),
+    :lend(both(:bens_pair, :adas_gift)),
+    :condition(each(Wish.all), just(:pair), :today),
     :wait_until(:tonight),
     take_left,
-    each(Step.wait_until(:early_tomorrow), :release(0, none), :release(0, left)),
+    each(
+      Step.wait_until(:early_tomorrow),
+      :release(first_condition, none),
+      :release(first_condition, just(:left)),
+    ),
     take_left,
-    :split(left),
-    each(Step.lend(left), :exhibit(left), :propose(left)),
-    :take_back(0, Picks { first: 0, second: none }, :all_numbers),
-    :end_hold(0),
+    :split(just(:left)),
+    each(Step.lend(just(:left)), :exhibit(just(:left)), :propose(just(:left))),
+    :take_back(first_hold, just(:adas_gift), :all_numbers),
+    :end_hold(first_hold),
   ])
 }
