@@ -1,37 +1,18 @@
-// The tables. `stet test` checks every statement in the program against them.
+// The tables and their rules. `stet test` checks every statement in the program against them.
+//
+// Every rule that's written out in this file is in force. The six that have been dropped keep their
+// places in the list, but their text is in dropped_rules.stet. Move a rule there when you drop it.
 import server/db
 import server/db_rules
 import server/idempotency_sql
+import ./dropped_rules
 
-// No condition that's in force bans this hold, or has a part that it would leave behind.
-// rules.stet has already decided that, but only on the rows that it was given. This is part of a
-// migration, so don't edit it.
-const keeps_conditions: Literal = """
-  not exists (
-    select 1 from condition
-    where condition.id in (
-        select coverage.condition_id
-        from held_part join coverage on coverage.part_id = held_part.part_id
-        where held_part.hold_id = new.id)
-      and (condition.until is null or condition.until >= coalesce(new.closed_on, new.opened_on))
-      and case condition.kind
-        when 'no_loan' then new.state = 'on_loan'
-        when 'no_exhibit' then new.state = 'on_exhibit'
-        when 'no_disposal' then new.state in ('proposed_for_disposal', 'disposed')
-        when 'keep_together' then new.state in ('on_loan', 'proposed_for_disposal', 'disposed')
-          and exists (
-            select 1 from coverage
-            where coverage.condition_id = condition.id and not exists (
-              select 1 from held_part join hold on hold.id = held_part.hold_id
-              where held_part.part_id = coverage.part_id
-                and (hold.id = new.id or hold.state = 'disposed')))
-        else false
-      end)
-  """
-
-// This took the place of the rule above, to leave out what has been released. Don't edit it either.
-// A freed part matches one row of coverage, so `except all` leaves the conditions that still bind
-// some part. With `not exists`, Postgres may compare every pair of parts after a large release.
+// No condition that's in force and still binds one of this hold's parts bans it, or has a part that
+// it would leave behind. rules.stet has already decided that, but only on the rows that it was
+// given. This is part of two migrations, so don't edit it.
+//
+// bindings.stet says why this takes `except all`. The query isn't shared with that module, so that
+// one slip can't change both.
 const keeps_unreleased_conditions: Literal = """
   not exists (
     select 1 from condition
@@ -61,6 +42,22 @@ const keeps_unreleased_conditions: Literal = """
         else false
       end)
   """
+
+// upgrades.tests begins from the tables as they were just before each of these two steps.
+pub const add_label_retired_on =
+  db.step("add_label_retired_on", "alter table label add column retired_on date")
+
+// A part follows its companion if `belongs_with` named that. An older build didn't record
+// whether it had, so its parts follow nothing.
+pub const add_part_follows_companion = db.step(
+  "add_part_follows_companion",
+  """
+    alter table part add column follows_companion boolean not null default false,
+      add constraint part_follows_an_earlier_one
+        check (not follows_companion or (companion_id < id) is true);
+    create index follower_by_gift on part (gift, id) where follows_companion
+    """,
+)
 
 pub type Migrations {}
 
@@ -110,7 +107,7 @@ pub Migrations is db.Schema {
           description text not null)
         """,
     ),
-    db_rules.on_update("gift_never_changes", "gift", "false"),
+    dropped_rules.gift_never_changes,
     db_rules.on_delete("gift_is_kept", "gift", "false"),
     db.step(
       "create_object_and_part",
@@ -213,8 +210,8 @@ pub Migrations is db.Schema {
       "create_disposal",
       "create table disposal (id bigint primary key references hold, reason text not null)",
     ),
-    db_rules.on_insert("new_hold_keeps_conditions", "hold", keeps_conditions),
-    db_rules.on_update("changed_hold_keeps_conditions", "hold", keeps_conditions),
+    dropped_rules.new_hold_keeps_conditions,
+    dropped_rules.changed_hold_keeps_conditions,
     db_rules.on_update(
       "hold_closes_once",
       "hold",
@@ -226,38 +223,19 @@ pub Migrations is db.Schema {
           ('proposed_for_disposal', 'disposed'))
         """,
     ),
-    db_rules.on_update(
-      "part_is_freed_with_its_hold",
-      "held_part",
-      """
-        not new.is_active and new.hold_id = old.hold_id and new.part_id = old.part_id
-          and exists (
-            select 1 from hold
-            where hold.id = new.hold_id and hold.state in ('returned', 'closed', 'withdrawn'))
-        """,
-    ),
+    dropped_rules.part_is_freed_with_its_hold,
     db_rules.on_delete("held_part_is_kept", "held_part", "false"),
     db_rules.on_insert(
       "held_part_is_not_regrouped",
       "label",
       "not exists (select 1 from held_part where part_id = new.part_id and is_active)",
     ),
-    db.step("add_label_retired_on", "alter table label add column retired_on date"),
-    // Every split and set retires its parts' labels. An older build doesn't record the day.
-    db_rules.on_update(
-      "regrouping_keeps_conditions",
-      "label",
-      """
-        not exists (
-          select 1 from coverage join condition on condition.id = coverage.condition_id
-          where coverage.part_id = new.part_id and condition.kind = 'no_regrouping'
-            and (condition.until is null
-              or condition.until >= coalesce(new.retired_on, (now() at time zone 'UTC')::date)))
-        """,
-    ),
-    // The rules above trust `coverage`, so the next ones check that it leaves nothing out. Its rows
-    // are never changed or deleted, so it's enough to look when a part or a condition is added.
-    // `always` would look again for each row of coverage, which triples a large object's time.
+    add_label_retired_on,
+    dropped_rules.regrouping_keeps_conditions,
+    // The rules on conditions trust `coverage`, so the next ones check that it leaves nothing out.
+    // Its rows are never changed or deleted, so it's enough to look when a part or a condition
+    // is added. `always` would look again for each row of coverage, which triples a large object's
+    // time.
     db_rules.on_insert(
       "part_takes_its_gifts_conditions",
       "part",
@@ -358,20 +336,7 @@ pub Migrations is db.Schema {
       "alter table hold add column confirmed bigint[] not null default array[]::bigint[]",
     ),
     db_rules.on_insert("disposal_begins_as_a_proposal", "hold", "new.state <> 'disposed'"),
-    db_rules.on_update(
-      "completed_disposal_is_confirmed",
-      "hold",
-      """
-        new.state <> 'disposed' or not exists (
-          select 1 from condition
-          where condition.id in (
-              select coverage.condition_id
-              from held_part join coverage on coverage.part_id = held_part.part_id
-              where held_part.hold_id = new.id)
-            and (condition.until is null or condition.until >= coalesce(new.closed_on, new.opened_on))
-            and condition.kind = 'other' and not coalesce(condition.id = any(new.confirmed), false))
-        """,
-    ),
+    dropped_rules.completed_disposal_is_confirmed,
     db_rules.on_insert(
       "until_is_not_before_the_gift",
       "condition",
@@ -497,12 +462,13 @@ pub Migrations is db.Schema {
           = case when action = 'released' then line_count else 0 end
         """,
     ),
-    // The next four are earlier rules, less what has been released. Each is added before the old
-    // one is dropped, so that a copy which is still serving is never without either.
+    // The next four keep donors' conditions, less what has been released. Each is added before the
+    // one that it replaces is dropped, so that a copy which is still serving always has one.
     db_rules.on_insert("new_hold_keeps_unreleased", "hold", keeps_unreleased_conditions),
     db_rules.drop("new_hold_keeps_conditions"),
     db_rules.on_update("changed_hold_keeps_unreleased", "hold", keeps_unreleased_conditions),
     db_rules.drop("changed_hold_keeps_conditions"),
+    // Every split and set retires its parts' labels. An older build doesn't record the day.
     db_rules.on_update(
       "regrouping_keeps_unreleased",
       "label",
@@ -625,18 +591,11 @@ pub Migrations is db.Schema {
             and condition.kind = 'keep_together')
         """,
     ),
-    // A part follows its companion if `belongs_with` named that. An older build didn't record
-    // whether it had, so its parts follow nothing.
-    db.step(
-      "add_part_follows_companion",
-      """
-        alter table part add column follows_companion boolean not null default false,
-          add constraint part_follows_an_earlier_one
-            check (not follows_companion or (companion_id < id) is true);
-        create index follower_by_gift on part (gift, id) where follows_companion
-        """,
-    ),
-    // Of a part and the one that it follows, a condition is never on the latter alone.
+    add_part_follows_companion,
+    // Of a part and the one that it follows, a condition is never on the latter alone. The
+    // subquery lists which of the two it covers, and the arrays are equal if that's just the
+    // companion. `exists` and `not exists` would be plainer, but would read `coverage` twice, and
+    // each mention of it in a rule slows every row that it gets.
     db_rules.on_insert(
       "condition_covers_what_follows",
       "condition",
