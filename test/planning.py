@@ -12,7 +12,7 @@ import socket
 import threading
 import urllib.parse
 
-from register import expect, gift, running
+from register import correction, expect, gift, loan, running
 
 statements = []  # Those that the server has run since this was last cleared.
 
@@ -101,8 +101,45 @@ def look_up_and_be_refused():
     assert within(16, 409, "/conditions/6/release", release("2026.3.1.1"))["code"] == "unchanged"
 
 
+def use_every_other_route():
+    number = within(47, 201, "/gifts", gift())["number"]
+    tea = within(47, 201, f"/gifts/{number}/objects", {"title": "Tea", "parts": list("abcde")})["number"]
+    within(66, 201, f"/objects/{tea}/parts", {"name": "lid"})
+    within(66, 201, f"/objects/{tea}/parts", {"name": "knob", "belongs_with": f"{tea}.6"})
+    terms = {"kind": "keep_together", "wording": "A pair", "covers": [f"{tea}.1", f"{tea}.2"]}
+    pair = within(14, 201, f"/gifts/{number}/conditions", terms)["id"]
+
+    within(38, 409, "/loans", loan([f"{tea}.1"]))
+    lent = f"/loans/{within(33, 201, '/loans', loan([tea]))['id']}"
+    within(38, 409, "/loans", loan([tea]))
+    within(38, 409, f"{lent}/return", {"numbers": [f"{tea}.1"]})
+    within(33, 200, f"{lent}/return", {"numbers": [f"{tea}.3"]})
+    within(0, 200, f"{lent}/return", {})
+    shown = f"/exhibits/{within(33, 201, '/exhibits', {'title': 'Tea', 'numbers': [number]})['id']}"
+    within(0, 200, f"{shown}/close", {})
+
+    within(99, 201, f"/objects/{tea}/split", {"title": "Jug", "numbers": [f"{tea}.3"]})
+    within(83, 201, "/sets", {"title": "Tray", "numbers": [f"{tea}.4", "2026.1.1"]})
+    within(47, 200, f"/numbers/{tea}")
+    proposal = {"reason": "Damp", "numbers": [f"{tea}.5"]}
+    within(0, 200, f"/disposals/{expect(201, '/disposals', proposal)['id']}/withdraw", {})
+    disposal = f"/disposals/{within(33, 201, '/disposals', proposal)['id']}"
+    within(23, 200, f"{disposal}/complete", {})
+
+    within(0, 201, f"/numbers/{tea}/corrections", correction(title="Tea things"))
+    within(16, 201, f"/conditions/{pair}/release", release(f"{tea}.1"))
+    within(0, 201, f"/conditions/{pair}/release", correction())
+    account = within(0, 201, "/accounts", {"name": "Cy", "role": "volunteer"})
+    within(0, 201, f"/accounts/{account['id']}/token", {})
+    for path in ["/gifts", "/objects", "/loans", "/exhibits", "/disposals", "/accounts", "/changes"]:
+        within(0, 200, path)
+    for path in [lent, shown, disposal]:
+        within(0, 200, path)
+
+
 watch_database()
 with running():
     record_gifts()
     look_up_and_be_refused()
+    use_every_other_route()
 assert not over_budget, "\n".join(over_budget)
