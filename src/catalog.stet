@@ -68,7 +68,7 @@ data Whereabouts is Row { number: Number, object: Number, gift: Number }
 
 fn find_lookup(edit tx: Tx, number: Number) -> Lookup? {
   level = try numbers.level_of(edit tx, number)
-  links = labels.links(edit tx, [number])
+  links = labels.links(edit tx, [number], [level])
   found = tx.all<Whereabouts>("""
     select label.number, label.object, part.gift
     from {access.parts()} join {access.labels()} on label.part_id = part.id and label.is_current

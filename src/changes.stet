@@ -179,8 +179,8 @@ fn list(_: Volunteer, edit tx: Tx, filter: Filter, paging: Paging) -> Page<Entry
 // The corrections of `number` itself, and of all that a part which it leads to has ever been under.
 // Then the releases that freed such a part, by name or wholly, and a gift's other releases.
 fn about(edit tx: Tx, number: Number) -> sql.Rows<access.Entries> {
-  _ = numbers.levels_of(edit tx, [number])
-  part_ids = labels.links(edit tx, [number]).map(link => link.part_id)
+  levels = numbers.levels_of(edit tx, [number])
+  part_ids = labels.links(edit tx, [number], levels.values()).map(link => link.part_id)
   access.entries().where("""
     id in (
       select id from {access.entries()} where number = {number}

@@ -38,7 +38,7 @@ pub fn select_lent(edit tx: Tx, wanted: [Number], out: Set<Int>) -> Set<Int> {
 // Returns a link from each number to each part that it names, and the parts by their ids.
 fn find_named(edit tx: Tx, wanted: [Number]) -> (List<Link>, Map<Int, Part>) {
   levels = numbers.levels_of(edit tx, wanted)
-  links = labels.links(edit tx, wanted)
+  links = labels.links(edit tx, wanted, levels.values())
   parts = Map.of(load(edit tx, links.map(link => link.part_id)), part => (part.id, copy part))
 
   named = links.filter(link => {

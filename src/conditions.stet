@@ -58,7 +58,7 @@ fn record_condition(
   check_until(new.until, received_on)
 
   levels = numbers.levels_of(edit tx, new.covers)
-  part_ids = Set.of(labels.links(edit tx, new.covers).map(link => link.part_id))
+  part_ids = Set.of(labels.links(edit tx, new.covers, levels.values()).map(link => link.part_id))
   stranger = tx.one<Int>(
     "select id from {access.parts()} where id = any({part_ids}) and gift <> {gift} limit 1"
   )

@@ -3,7 +3,7 @@
 import sql { Row }
 import server/db { Tx }
 import ./access { Curator }
-import ./numbers { Number }
+import ./numbers { Level, Number }
 import ./rules { Cleared }
 
 data NewLabel is Row { number: Number, object: Number, part_id: Int }
@@ -39,16 +39,33 @@ pub data Link is Row { number: Number, part_id: Int, is_current: Bool }
 
 // Returns the parts that came with each gift, were ever in each object, or bore each part number.
 // They're in the order of `wanted`, and then in the order that they were put there.
-pub fn links(edit tx: Tx, wanted: [Number]) -> List<Link> {
-  tx.all<Link>("""
-    select number, part_id, is_current from (
-      select gift as number, id as part_id, true as is_current, id from {access.parts()}
-        where gift = any({wanted})
-      union all
-      select object, part_id, is_current, id from {access.labels()} where object = any({wanted})
-      union all
-      select number, part_id, is_current, id from {access.labels()} where number = any({wanted})
-    ) link
-    order by array_position({wanted}::text[], number), id
-    """)
+//
+// `levels` has the level of each number. They're nearly always the same, and Postgres plans one
+// branch of the union in far less time than all three. So each is also written out by itself.
+pub fn links(edit tx: Tx, wanted: [Number], levels: [Level]) -> List<Link> {
+  tx.all<Link>(match Set.of(levels).keys() {
+    [:gift] => """
+      select gift as number, id as part_id, true as is_current from {access.parts()}
+      where gift = any({wanted}) order by array_position({wanted}::text[], gift), id
+      """
+    [:object] => """
+      select object as number, part_id, is_current from {access.labels()}
+      where object = any({wanted}) order by array_position({wanted}::text[], object), id
+      """
+    [:part] => """
+      select number, part_id, is_current from {access.labels()}
+      where number = any({wanted}) order by array_position({wanted}::text[], number)
+      """
+    else => """
+      select number, part_id, is_current from (
+        select gift as number, id as part_id, true as is_current, id from {access.parts()}
+          where gift = any({wanted})
+        union all
+        select object, part_id, is_current, id from {access.labels()} where object = any({wanted})
+        union all
+        select number, part_id, is_current, id from {access.labels()} where number = any({wanted})
+      ) link
+      order by array_position({wanted}::text[], number), id
+      """
+  })
 }

@@ -1,3 +1,4 @@
+import json
 import keys
 import tasks
 import server/scenarios { day, kill, move_clock, start, wait }
@@ -28,6 +29,30 @@ test "a loan keeps its parts until they're returned, even once it's overdue" {
     // Returning the first loan again doesn't bring back the second's parts.
     expect curator().post("/loans/1/return", "").status() == 409
     expect part_at("{teapot}.1").status == "on_loan"
+  })
+}
+
+test "numbers name the same parts in the same order, whether or not they share a level" {
+  with_server(() => {
+    (ada, ben) = (add_gift("Ada"), add_gift("Ben"))
+    (box, doll) = (add_object(ada, "Box", ["a", "b", "c"]), add_object(ben, "Doll"))
+    jug = scene.issued(scene.split_off(box, ["{box}.3", "{box}.1"]))
+    spoon = "{add_object(add_gift("Cy"), "Spoon")}.1"
+    cases: List<(List<Text>, List<Text>)> = [
+      ([ben, ada], ["{doll}.1", "{jug}.2", "{box}.2", "{jug}.1"]),
+      ([jug, doll, box], ["{jug}.1", "{jug}.2", "{doll}.1", "{box}.2"]),
+      (["{doll}.1", "{box}.3", "{box}.2"], ["{doll}.1", "{jug}.1", "{box}.2"]),
+    ]
+
+    // The spoon's gift or its own number mixes the levels of each list.
+    for (numbers, parts) in cases {
+      for last in [none, some(spoon), some("2027.3")] {
+        loan = lend(if last is some(number) { numbers + [number] } else { numbers })
+        expected = if last is none { parts } else { parts + [spoon] }
+        expect loan.json_at("parts") == json.encode(expected)
+        expect post_return(loan.int_at("id")).status() == 200
+      }
+    }
   })
 }
 
