@@ -90,10 +90,11 @@ pub data PartConditions is Row {
   gift: Number,
   name: Text,
   condition_ids: List<Int>,  // All that cover it.
-  released_ids: List<Int>,   // Those that fail the second test or the third. The rest bind it.
+  freed_ids: List<Int>,      // Those that fail the second test.
 }
 
-// Each part's row, with its conditions in order of id.
+// Each part's row, with its conditions in order of id. The third test is the same for every part,
+// and joining it here slows each lookup. So that's left to `released_ids`.
 pub fn by_part() -> sql.Rows<PartConditions> {
   """
     select id, gift, name,
@@ -102,11 +103,19 @@ pub fn by_part() -> sql.Rows<PartConditions> {
         where coverage.part_id = part.id order by condition_id
       ) as condition_ids,
       array(
-        select condition_id from {access.released_parts()} where released_part.part_id = part.id
-        union
-        select condition_id from {access.coverage()} join {access.entries()} using (condition_id)
-        where coverage.part_id = part.id and entry.is_whole order by condition_id
-      ) as released_ids
+        select condition_id from {access.released_parts()}
+        where released_part.part_id = part.id order by condition_id
+      ) as freed_ids
     from {access.parts()}
     """
+}
+
+// Returns those of a part's conditions that fail the second test or the third. The rest bind it.
+pub fn released_ids(
+  condition_ids: [Int],
+  freed_ids: [Int],
+  wholly_released: Set<Int>,
+) -> List<Int> {
+  freed = Set.of(freed_ids)
+  condition_ids.filter(id => freed.has(id) or wholly_released.has(id))
 }

@@ -77,11 +77,14 @@ fn find_lookup(edit tx: Tx, number: Number) -> Lookup? {
 
   // A gift that has no objects yet still leads to its donor.
   gifts = if level is :gift { Set.of([number]) } else { Set.of(found.map(part => copy part.gift)) }
-  objects = read_objects(edit tx, Set.of(found.map(part => copy part.object)))
+  var objects = read_objects(edit tx, Set.of(found.map(part => copy part.object)))
   var condition_ids = Set<Int>()
   for object in objects {
     for part in object.parts { condition_ids.extend(part.condition_ids) }
   }
+
+  shown = conditions.find_all(edit tx, condition_ids, gifts)
+  add_whole_releases(edit objects, shown)
 
   is_current = level is :gift or links.any(link => link.is_current)
   former_object = if is_current {
@@ -98,12 +101,13 @@ fn find_lookup(edit tx: Tx, number: Number) -> Lookup? {
     leads_to: found.map(part => copy part.number),
     gifts: tx.all<Gift>("select * from {access.gifts()} where number = any({gifts}) order by id"),
     objects,
-    conditions: conditions.find_all(edit tx, condition_ids, gifts),
+    conditions: shown,
   }
 }
 
 data PartInObject is Row { object: Number, part: Part }
 
+// Each part's `released_ids` still lacks what `add_whole_releases` adds.
 fn read_objects(edit tx: Tx, wanted: Set<Number>) -> List<Object> {
   var objects = Map<Number, Object>()
   headings =
@@ -115,7 +119,8 @@ fn read_objects(edit tx: Tx, wanted: Set<Number>) -> List<Object> {
 
   parts = tx.all<PartInObject>("""
     select current.object, current.number, current.status, current.hold_id,
-      part.name, part.gift, part.condition_ids, part.released_ids, gift.donor, gift.credit_line,
+      part.name, part.gift, gift.donor, gift.credit_line,
+      part.condition_ids, part.freed_ids as released_ids,
       array(
         select former.number from {access.labels()} former
         where former.part_id = part.id and not former.is_current order by former.id
@@ -132,6 +137,16 @@ fn read_objects(edit tx: Tx, wanted: Set<Number>) -> List<Object> {
   }
 
   objects.values()
+}
+
+// `shown` has to have every condition that's on any of their parts.
+fn add_whole_releases(edit objects: List<Object>, shown: [Condition]) {
+  wholly = Set.of(shown.filter(each => each.is_released).map(each => each.id))
+  for edit object in objects {
+    for edit part in object.parts {
+      part.released_ids = bindings.released_ids(part.condition_ids, part.released_ids, wholly)
+    }
+  }
 }
 
 fn look_up(_: Volunteer, edit tx: Tx, number: Number) -> Lookup {
