@@ -118,17 +118,18 @@ fn read_objects(edit tx: Tx, wanted: Set<Number>) -> List<Object> {
   }
 
   parts = tx.all<PartInObject>("""
-    select current.object, current.number, current.status, current.hold_id,
+    select label.object, label.number, {statuses.status} as status, held.hold_id,
       part.name, part.gift, gift.donor, gift.credit_line,
       part.condition_ids, part.freed_ids as released_ids,
       array(
         select former.number from {access.labels()} former
         where former.part_id = part.id and not former.is_current order by former.id
       ) as former_numbers
-    from {statuses.of_parts()} current
-    join {bindings.by_part()} part on part.id = current.part_id
+    from {access.labels()}
+    join {bindings.by_part()} part on part.id = label.part_id
     join {access.gifts()} on gift.number = part.gift
-    where current.object = any({wanted}) order by current.label_id
+    left join {statuses.active_holds()} held on held.part_id = part.id
+    where label.object = any({wanted}) and label.is_current order by label.id
     """)
 
   for each in take parts {

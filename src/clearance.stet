@@ -56,8 +56,9 @@ fn find_named(edit tx: Tx, wanted: [Number]) -> (List<Link>, Map<Int, Part>) {
 
 pub fn load(edit tx: Tx, part_ids: [Int]) -> List<Part> {
   tx.all<Part>("""
-    select part_id as id, number, status from {statuses.of_parts()} part
-    where part_id = any({part_ids}) order by label_id
+    select label.part_id as id, label.number, {statuses.status} as status
+    from {access.labels()} left join {statuses.active_holds()} held on held.part_id = label.part_id
+    where label.part_id = any({part_ids}) and label.is_current order by label.id
     """)
 }
 

@@ -1,32 +1,25 @@
 // A part's status is the state of its active hold, or `in_store` if it has none.
-import sql { Row }
+import sql { Row, Sql }
 import ./access
-import ./numbers { Number }
 import ./rules { Status }
 
-// A part's current label, and its status.
-pub data PartStatus is Row {
-  label_id: Int,  // In the order that the numbers were issued.
-  part_id: Int,
-  number: Number,
-  object: Number,
-  status: Status,
-  hold_id: Int?,
-}
+pub data ActiveHold is Row { part_id: Int, hold_id: Int?, state: Status? }
 
-pub fn of_parts() -> sql.Rows<PartStatus> {
+// Left join these to some parts as `held`, and select `status`. The caller makes that join for
+// speed. If it has `part` it should join on `part.id`, since by `label.part_id` Postgres may read
+// all that's held in the register to show one small gift.
+pub fn active_holds() -> sql.Rows<ActiveHold> {
   """
-    select label.id as label_id, label.part_id, label.number, label.object,
-      coalesce(hold.state, 'in_store') as status, hold.id as hold_id
-    from {access.labels()}
-    left join {access.held_parts()} on held_part.part_id = label.part_id and held_part.is_active
-    left join {access.holds()} on hold.id = held_part.hold_id
-    where label.is_current
+    select part_id, hold.id as hold_id, state
+    from {access.held_parts()} left join {access.holds()} on hold.id = held_part.hold_id
+    where is_active
     """
 }
 
-// The coverage of the parts that aren't `disposed`. This is asked of every part of a condition, so
-// it doesn't join their labels as `of_parts` would. A completed disposal's hold stays active.
+pub const status: Sql = "coalesce(held.state, 'in_store')"
+
+// The coverage of the parts that aren't `disposed`. A completed disposal's hold stays active, so
+// this needn't ask whether it is.
 pub fn coverage_unless_disposed() -> sql.Rows<access.Coverage> {
   access.coverage().where("""
     not exists (
