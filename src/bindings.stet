@@ -8,12 +8,14 @@
 // read the whole register. The rule is therefore written for each way that it's asked: by
 // condition, by a group of parts and by part. They have to agree, so change them together.
 // database.stet works it out again, as a second opinion.
+//
+// Postgres plans most of these at every call, and a query takes longer to plan once it's nested as
+// `sql.Rows`. So one that needs nothing around it is sent from here (see test/planning.py).
 import sql { Row }
-import time { Date }
 import server/db { Tx }
 import ./access
 import ./numbers { Number }
-import ./rules { Kind }
+import ./rules { Restriction }
 
 // ## Whole releases
 
@@ -29,12 +31,14 @@ pub fn unreleased() -> sql.Rows<access.Conditions> {
 
 // ## By condition
 
-pub data BoundParts is Row { id: Int, kind: Kind, until: Date?, part_ids: List<Int> }
-
-// Each unreleased condition, with the parts that it binds in order of id. A caller that only cares
-// about some parts narrows `covered`.
-pub fn by_condition(covered: sql.Rows<access.Coverage>) -> sql.Rows<BoundParts> {
-  """
+// Returns each unreleased condition that covers any of these parts, with all the parts that it
+// binds. Both are in order of id. A caller that only cares about some parts narrows `covered`.
+pub fn by_condition(
+  edit tx: Tx,
+  part_ids: [Int],
+  covered: sql.Rows<access.Coverage>,
+) -> List<Restriction> {
+  tx.all<Restriction>("""
     select id, kind, until, array(
       select part_id from {covered} where coverage.condition_id = condition.id
       except
@@ -42,13 +46,20 @@ pub fn by_condition(covered: sql.Rows<access.Coverage>) -> sql.Rows<BoundParts> 
       order by part_id
     ) as part_ids
     from {unreleased()}
-    """
+    where id in (select condition_id from {access.coverage()} where part_id = any({part_ids}))
+    order by id
+    """)
 }
 
-// Returns the ids of all the parts that a condition binds, even those that are disposed of.
+// Returns the ids of all the parts that a condition binds, even those that are disposed of. This
+// doesn't share the query above, whose sorted list would slow each release of a large gift.
 pub fn parts_bound_by(edit tx: Tx, condition_id: Int) -> Set<Int> {
-  bound = by_condition(access.coverage())
-  Set.of(tx.one<List<Int>>("select part_ids from {bound} bound where id = {condition_id}") else [])
+  Set.of(tx.all<Int>("""
+    select part_id from {access.coverage()} where condition_id = {condition_id}
+      and not exists (select 1 from {whole_releases()} where entry.condition_id = {condition_id})
+    except
+    select part_id from {access.released_parts()} where condition_id = {condition_id}
+    """))
 }
 
 // ## By a group of parts

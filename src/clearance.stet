@@ -80,11 +80,7 @@ pub fn check_return(edit tx: Tx, back: Set<Int>, out: Set<Int>) -> ClearedReturn
 
 // Returns each unreleased condition that covers any of these parts, with all that it still binds.
 fn restrictions_on(edit tx: Tx, part_ids: [Int]) -> List<Restriction> {
-  tx.all<Restriction>("""
-    select * from {bindings.by_condition(statuses.coverage_unless_disposed())} condition
-    where id in (select condition_id from {access.coverage()} where part_id = any({part_ids}))
-    order by id
-    """)
+  bindings.by_condition(edit tx, part_ids, statuses.coverage_unless_disposed())
 }
 
 fn blocked(edit tx: Tx, refusal: Refusal) -> error.Error {
