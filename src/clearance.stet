@@ -66,7 +66,7 @@ pub fn load(edit tx: Tx, part_ids: [Int]) -> List<Part> {
 pub fn check_action(edit tx: Tx, action: Action, parts: [Part]) -> Cleared {
   restrictions = restrictions_on(edit tx, parts.map(part => part.id))
   rules.clear(action, parts, restrictions, fields.today()) catch refusal {
-    fail blocked(edit tx, refusal)
+    fail blocked(edit tx, refusal, known: parts)
   }
 }
 
@@ -74,7 +74,7 @@ pub fn check_action(edit tx: Tx, action: Action, parts: [Part]) -> Cleared {
 pub fn check_return(edit tx: Tx, back: Set<Int>, out: Set<Int>) -> ClearedReturn {
   restrictions = restrictions_on(edit tx, back.keys())
   rules.clear_return(back, out, restrictions, fields.today()) catch refusal {
-    fail blocked(edit tx, refusal)
+    fail blocked(edit tx, refusal, known: [])
   }
 }
 
@@ -83,23 +83,31 @@ fn restrictions_on(edit tx: Tx, part_ids: [Int]) -> List<Restriction> {
   bindings.by_condition(edit tx, part_ids, statuses.coverage_unless_disposed())
 }
 
-fn blocked(edit tx: Tx, refusal: Refusal) -> error.Error {
+fn blocked(edit tx: Tx, refusal: Refusal, known: [Part]) -> error.Error {
   problem = error.conflict("a condition, loan, exhibit or disposal is in the way", code: "blocked")
-  replies.with_details(problem, obstacles(edit tx, refusal))
+  replies.with_details(problem, obstacles(edit tx, refusal, known))
 }
 
 // `reason` is a part's status or a condition's kind.
 data Obstacle is Json { reason: Text, condition_id: Int? = none, parts: List<Number> }
 
-fn obstacles(edit tx: Tx, refusal: Refusal) -> List<Obstacle> {
+// The numbers of the `known` parts aren't read again. A ban names no others.
+fn obstacles(edit tx: Tx, refusal: Refusal, known: [Part]) -> List<Obstacle> {
   var found = List<Obstacle>()
   for status, parts in refusal.unavailable.group_by(part => part.status) {
     found.push(Obstacle { reason: status.name, parts: parts.map(part => copy part.number) })
   }
 
-  var named = Set<Int>()
-  for breach in refusal.breaches { named.extend(breach.part_ids) }
-  number_of = Map.of(load(edit tx, named.keys()), part => (part.id, copy part.number))
+  var number_of = Map.of(known, part => (part.id, copy part.number))
+  var others = Set<Int>()
+  for breach in refusal.breaches {
+    others.extend(breach.part_ids.filter(id => not number_of.has(id)))
+  }
+
+  if not others.is_empty() {
+    for part in load(edit tx, others.keys()) { number_of[part.id] = part.number }
+  }
+
   for breach in refusal.breaches {
     parts = breach.part_ids.map(id => copy number_of[id])
     found.push(Obstacle { reason: breach.kind.name, condition_id: breach.condition_id, parts })
